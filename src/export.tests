@@ -1,0 +1,68 @@
+import tasks
+
+const header = "id,time,sender,role,reply_to\n"
+
+test "reads every column, in any order and case, and skips unknown ones" {
+  rows = parse("""
+    Ticket, ID ,time,sender,role,priority,channel,reply_to,text
+    T1,m3,1970-01-01T01:00:05+01:00, Ann ,Customer,high,email,m1; m2;,"Where is
+      my order, please?"
+    """)
+  content = Content {
+    time: Moment.from_seconds(5),
+    sender: "Ann",
+    role: :customer,
+    text: "Where is my order, please?",
+  }
+
+  expect rows.size == 1
+  expect rows[0]
+    == Row { line: 2, id: "m3", content, replies_to: ["m1", "m2"], ticket: "T1", channel: "email" }
+}
+
+test "the ticket, the channel and the text may be left out" {
+  row = parse("\u{feff}{header}m1,2027-01-04T09:30:00Z,Bo,note,\r\n")[0]
+  expect row.ticket == "" and row.channel == "" and row.content.text == ""
+  expect row.replies_to.is_empty()
+}
+
+test "a header alone is an empty export" { expect parse(header).is_empty() }
+
+table Mistake | row: Str                                | problem: Str {
+  no_id       | ",2027-01-04T09:30:00Z,Ann,customer,"   | "the id is blank"
+  no_sender   | "m1,2027-01-04T09:30:00Z, ,customer,"   | "the sender is blank"
+  no_role     | "m1,2027-01-04T09:30:00Z,Ann,,"         | "the role is blank"
+  odd_role    | "m1,2027-01-04T09:30:00Z,Ann,private,"  | "the role isn't"
+  no_zone     | "m1,2027-01-04T09:30:00,Ann,customer,"  | "the time isn't"
+  no_day      | "m1,2027-02-30T09:30:00Z,Ann,customer," | "the time isn't"
+  quote       | "m1,\"2027"                             | "a quote isn't closed"
+}
+
+test "a bad row is refused with its line" {
+  mistake = each(Mistake.all)
+  _ = parse("{header}m0,2027-01-04T09:00:00Z,Ann,customer,\n{mistake.row}\n") catch e {
+    expect e.line == 3 and e.problem.starts_with(mistake.problem)
+    return
+  }
+
+  expect false
+}
+
+test "a missing column is named" {
+  expect parse("id,time,sender,role\n") fails Invalid {
+    line: 1,
+    problem: "the header has no reply_to column",
+  }
+
+  expect parse("") fails Invalid { line: 1, problem: "the header has no id column" }
+}
+
+test "damaged input doesn't hang or panic" (position: u16, new_byte: u8?) {
+  var input = copy "{header}m1,2027-01-04T09:30:00Z,\"A, é\",agent,m0;m2\n".bytes
+  index = Int(position) % input.size
+  if new_byte is some(byte) { input[index] = byte } else { input.truncate(index) }
+  _ = tasks.isolated(
+    limits: tasks.Limits { cpu: :total(1s), memory: 1 << 28 },
+    () => parse(input.utf8_lossy()).size catch _ { 0 },
+  )
+}
