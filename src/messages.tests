@@ -1,0 +1,37 @@
+import ./samples { row }
+
+fn ids_of(rows: [Row]) -> Text {
+  merge_copies(rows).map(message => message.copies.map(each_row => each_row.id).join("=")).join(" ")
+}
+
+test "a copy is merged, whether it kept its id or got a new one" {
+  first = row("a", 1, :customer, ticket: "T1")
+  rows = [first, row("b", 2, :agent), Row { ..first, ticket: "T2" }, Row { ..first, id: "z" }]
+  expect ids_of(rows) == "a=a=z b"
+}
+
+test "another time, sender, role or text makes another message" {
+  first = row("a", 1, :agent)
+  content = each(
+    Content { ..first.content, time: first.content.time + 1ms },
+    Content { ..first.content, sender: "Cy" },
+    Content { ..first.content, role: :note },
+    Content { ..first.content, text: "other" },
+  )
+  expect ids_of([first, Row { ..first, id: "b", content }]) == "a b"
+}
+
+test "rows without text are copies only if they share an id" {
+  var photo = row("a", 1, :customer)
+  photo.content.text = ""
+  expect ids_of([photo, Row { ..photo, id: "b" }, photo]) == "a=a b"
+}
+
+test "one id can't name both a reply and a note" {
+  reply = Row { ..row("a", 1, :agent), line: 2 }
+  check_ids([reply, reply])
+  expect check_ids([reply, Row { ..row("a", 1, :note), line: 5 }]) fails Invalid {
+    line: 5,
+    problem: "line 2 has the same id, but another time, sender, role or text",
+  }
+}
