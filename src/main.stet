@@ -2,8 +2,8 @@
 import cli
 import io
 import system
+import ./conversation { Conversation }
 import ./export
-import ./messages
 
 // Draws a customer's messages on one line, with replies as arcs, and highlights the unanswered
 // ones.
@@ -31,15 +31,11 @@ fn read_export(file: cli.File?) -> Text {
 
 fn run(options: Options) {
   text = read_export(options.file)
-  distinct_messages = {
-    rows = export.parse(text)
-    messages.check_ids(rows)
-    messages.merge_copies(rows)
-  } catch e {
+  conversation = Conversation.of(export.parse(text)) catch e {
     fail Failure { cause: :bad_export, message: "line {e.line}: {e.problem}" }
   }
 
-  io.write_stdout("{distinct_messages.size.with_noun("message", "messages")}\n") catch e {
+  io.write_stdout("{conversation.messages.size.with_noun("message", "messages")}\n") catch e {
     fail Failure { cause: :write_failed, message: "{e}" }
   }
 }
