@@ -1,18 +1,37 @@
-// A customer's distinct messages in time order, with their replies.
+// A customer's distinct messages in time order, with their replies, and which were never answered.
 import graph
 import ./export { Row }
-import ./messages { Message, check_ids, counts_each_once, merge_copies }
-import ./replies { Link, are_all_links, find_links, has_unique_ids }
+import ./messages { Message, check_ids, counts_each_once, is_copy, merge_copies }
+import ./replies { Link, are_all_links, find_links, has_unique_ids, replies_to }
 
-pub type Conversation { pub readonly messages: List<Message>, pub readonly links: List<Link> }
+pub type Conversation {
+  pub readonly messages: List<Message>,
+  pub readonly links: List<Link>,
+  pub readonly is_unanswered: List<Bool>,
+}
   claim is_in_time_order(@messages)
   claim are_all_links(@links, @messages)
+  claim marks_unanswered(@is_unanswered, @messages)
 
 pub spec fn is_in_time_order(messages: [Message]) -> Bool {
   every later in 0..messages.size {
     every earlier in 0..later {
       messages[earlier].content.time <= messages[later].content.time
     }
+  }
+}
+
+pub spec fn answers(reply: Message, question: Message) -> Bool {
+  reply.content.role == :agent
+    and reply.content.time >= question.content.time
+    and replies_to(reply, question)
+}
+
+pub spec fn marks_unanswered(marks: [Bool], messages: [Message]) -> Bool {
+  marks.size == messages.size and every at, message in messages {
+    marks[at]
+      == (message.content.role == :customer
+        and not any reply in messages { answers(reply, message) })
   }
 }
 
@@ -30,7 +49,31 @@ pub fn Conversation.of(rows: [Row]) -> Conversation {
   ranks = thread_ranks(messages)
   messages.sort_by(message => (message.content.time, ranks[message.copies[0].id]))
   links = find_links(messages)
-  Conversation { messages, links }
+  is_unanswered = find_unanswered(messages, links)
+  Conversation { messages, links, is_unanswered }
+}
+
+fn find_unanswered(messages: [Message], links: [Link]) -> List<Bool> {
+  proved require are_all_links(links, messages)
+  claim marks_unanswered(result, messages)
+
+  var is_unanswered = messages.map(message => message.content.role == :customer)
+  for done, link in links {
+    invariant is_unanswered.size == messages.size
+    invariant every at, message in messages {
+      is_unanswered[at]
+        == (message.content.role == :customer and not any seen in links[..done] {
+          seen.parent == at and answers(messages[seen.reply], message)
+        })
+    }
+
+    reply = messages[link.reply].content
+    if reply.role == :agent and reply.time >= messages[link.parent].content.time {
+      is_unanswered[link.parent] = false
+    }
+  }
+
+  is_unanswered
 }
 
 // Chat exports often give only the minute, and some list the newest message first. So among the
@@ -50,4 +93,25 @@ fn thread_ranks(messages: [Message]) -> Map<Text, Int> {
   }
 
   ranks
+}
+
+// Says that the export itself has an agent's public reply to this row, or to a copy of it.
+pub spec fn has_public_reply(asked: Row, rows: [Row]) -> Bool {
+  any reply in rows {
+    reply.content.role == :agent
+      and any target in rows { is_copy(target, asked) and reply.replies_to.has(target.id) }
+  }
+}
+
+// No question is forgotten: no note, copy or broken link can hide that nobody wrote back.
+pub proof fn no_question_is_forgotten(
+  conversation: Conversation,
+  rows: [Row],
+  at: Size,
+  asked: Row,
+) {
+  require counts_each_once(conversation.messages, rows)
+  require at < conversation.messages.size and conversation.messages[at].copies.has(asked)
+  require asked.content.role == :customer and not has_public_reply(asked, rows)
+  claim conversation.is_unanswered[at]
 }

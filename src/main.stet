@@ -35,7 +35,10 @@ fn run(options: Options) {
     fail Failure { cause: :bad_export, message: "line {e.line}: {e.problem}" }
   }
 
-  io.write_stdout("{conversation.messages.size.with_noun("message", "messages")}\n") catch e {
+  unanswered = conversation.is_unanswered.count(it_is => it_is)
+  io.write_stdout(
+    "{conversation.messages.size.with_noun("message", "messages")}, {unanswered} unanswered\n"
+  ) catch e {
     fail Failure { cause: :write_failed, message: "{e}" }
   }
 }

@@ -14,7 +14,7 @@ fn with_tool(scene: fn()) {
 
 test "reads a file or standard input" with scenarios {
   with_tool(() => {
-    expect run_command("in.csv") == CommandResult { stdout: "3 messages\n" }
+    expect run_command("in.csv") == CommandResult { stdout: "3 messages, 1 unanswered\n" }
     expect run_command("", input: small_export) == run_command("in.csv")
     expect run_command("--help").stdout.contains("usage")
   })
