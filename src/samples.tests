@@ -1,5 +1,6 @@
 // Builds rows for the other tests.
 import ./export { Content, Role, Row }
+import ./spans { Span }
 
 // Returns a row whose text is its id, so that it's a copy of no row with another id.
 pub fn row(id: Str, minute: Int, role: Role, replies_to: Str = "", ticket: Str = "") -> Row {
@@ -44,4 +45,19 @@ pub fn story(steps: [Step]) -> List<Row> {
   }
 
   rows
+}
+
+pub type Point = Int where 0 <= it <= 11
+
+// Returns the distinct spans between these pairs of points, in the order that a layout needs.
+pub fn spans_of(ends: [(Point, Point)]) -> List<Span> {
+  var spans = ends.filter_map(((a, b)) => if a == b {
+    none
+  } else {
+    Span { left: min(a, b), right: max(a, b) }
+  })
+
+  spans.sort_by(span => span.order())
+  spans.dedup()
+  spans
 }
