@@ -23,7 +23,59 @@ pub fn choose_sides(spans: [Span], preferred: [Side]) -> List<Side> {
     if has_no_crossings(spans, split) { has_no_crossings(spans, result) }
   }
 
-  separate_crossing_arcs(spans, preferred)
+  var sides = separate_crossing_arcs(spans, preferred)
+  if count_crossings(spans, sides) > 0 { reduce_crossings(spans, edit sides) }
+  sides
+}
+
+pub fn count_crossings(spans: [Span], sides: [Side]) -> Int {
+  proved require is_ordered(spans) and sides.size == spans.size
+  claim result >= 0 and (result == 0) == has_no_crossings(spans, sides)
+
+  var total = 0
+  for at, span in spans {
+    invariant total >= 0 and (total == 0) == is_clean_up_to(spans, sides, at)
+
+    for earlier in first_overlapping(spans, at)..at {
+      invariant total >= 0
+      invariant (total == 0)
+        == (is_clean_up_to(spans, sides, at) and every x in 0..earlier {
+          if alternate(spans[x], span) { sides[x] != sides[at] }
+        })
+
+      if sides[earlier] == sides[at] and span.crosses(spans[earlier]) { total += 1 }
+    }
+  }
+
+  total
+}
+
+// Finding the fewest crossings is NP-hard, so this moves one arc at a time for as long as that
+// helps. Each move removes a crossing, so it ends.
+fn reduce_crossings(spans: [Span], edit sides: [Side]) {
+  proved require is_ordered(spans) and sides.size == spans.size
+
+  // How many crossings there would be fewer if an arc changed sides.
+  var gains = List.filled(spans.size, 0)
+  for at, span in spans {
+    for earlier in first_overlapping(spans, at)..at {
+      if span.crosses(spans[earlier]) {
+        gain = if sides[earlier] == sides[at] { 1 } else { -1 }
+        gains[earlier] += gain
+        gains[at] += gain
+      }
+    }
+  }
+
+  while gains.find_max_by(gain => gain) is some(best) and gains[best] > 0 {
+    sides[best] = sides[best].opposite()
+    gains[best] = -gains[best]
+    for other, span in spans {
+      if span.crosses(spans[best]) {
+        gains[other] += if sides[other] == sides[best] { 2 } else { -2 }
+      }
+    }
+  }
 }
 
 // Two arcs that would cross need opposite sides, which ties them into a group that can only be

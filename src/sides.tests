@@ -50,3 +50,24 @@ test "no arcs cross whenever trying every split finds one without crossings" (en
   spans = spans_of(ends)
   expect (plain_crossings(spans, from_above(spans)) == 0) == (fewest_crossings(spans) == 0)
 }
+
+test "three arcs that all cross leave one crossing" {
+  spans = spans_of([(0, 3), (1, 4), (2, 5)])
+  expect count_crossings(spans, from_above(spans)) == 1
+}
+
+test "crossings are counted, and no arc would be better off on the other side" (
+  ends: List<(Point, Point)>,
+) {
+  spans = spans_of(ends)
+  sides = from_above(spans)
+  crossings = plain_crossings(spans, sides)
+  expect count_crossings(spans, sides) == crossings
+  for at in 0..spans.size {
+    expect plain_crossings(spans, List.filled_by(spans.size, i => if i == at {
+      sides[i].opposite()
+    } else {
+      sides[i]
+    })) >= crossings
+  }
+}
