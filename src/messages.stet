@@ -4,6 +4,11 @@ import ./export { Content, Invalid, Row }
 // `copies` has the message's rows, in the export's order.
 pub data Message { content: Content, copies: List<Row> }
 
+pub fn Message.tickets(self) -> Set<Text> { given(@copies.map(row => row.ticket)) }
+pub fn Message.channels(self) -> Set<Text> { given(@copies.map(row => row.channel)) }
+
+fn given(cells: [Text]) -> Set<Text> { Set.of(cells.filter(cell => not cell.is_empty())) }
+
 // A merged ticket may give its copies new ids, so the words decide. A row with no text could be any
 // attachment, so there only the id can tell.
 pub spec fn is_copy(a: Row, b: Row) -> Bool {

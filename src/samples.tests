@@ -61,3 +61,16 @@ pub fn spans_of(ends: [(Point, Point)]) -> List<Span> {
   spans.dedup()
   spans
 }
+
+// Returns m0, m1 and so on, from the customer and an agent in turn. Each replies to the one before.
+pub fn rally(count: Size) -> List<Row> {
+  List.filled_by(
+    count,
+    at => row(
+      "m{at}",
+      at,
+      if at % 2 == 0 { :customer } else { :agent },
+      if at == 0 { "" } else { "m{at - 1}" },
+    ),
+  )
+}

@@ -1,0 +1,101 @@
+// Folds routine back-and-forth, so that what went wrong stands out.
+import ./conversation { Conversation }
+import ./messages { Message }
+import ./replies { Link }
+
+// One place on the line. It holds the messages start..end, and is a fold if that's more than one.
+pub data Stop { start: Size, end: Size } where start < end
+
+pub fn Stop.size(self) -> Int { @end - @start }
+pub fn Stop.is_fold(self) -> Bool { @size() > 1 }
+
+// Two messages are as quick to read as a fold.
+const smallest_fold = 3
+
+// A reply is prompt if it's at most this many places after what it replies to.
+const prompt_reach = 3
+
+// Says that the stops hold each of the messages once, in order.
+pub spec fn covers(stops: [Stop], count: Int) -> Bool {
+  (every at, stop in stops {
+    stop.end <= count and stop.start == if at == 0 { 0 } else { stops[at - 1].end }
+  }) and count == if stops.size == 0 { 0 } else { stops[stops.size - 1].end }
+}
+
+pub spec fn folds_none_of(stops: [Stop], marks: [Bool]) -> Bool {
+  every stop in stops {
+    every at in stop.start..stop.end {
+      if marks[at] { stop.end == stop.start + 1 }
+    }
+  }
+}
+
+pub fn find_stops(conversation: Conversation, should_fold: Bool) -> List<Stop> {
+  claim covers(result, conversation.messages.size)
+
+  // An unanswered message is never folded away.
+  claim folds_none_of(result, conversation.is_unanswered)
+
+  is_routine = find_routine(conversation)
+  var stops = List<Stop>(), start = 0
+  while start < is_routine.size {
+    invariant covers(stops, start) and 0 <= start <= is_routine.size
+    invariant folds_none_of(stops, conversation.is_unanswered)
+
+    var end = start
+    while should_fold and end < is_routine.size and is_routine[end] {
+      invariant every at in start..end { is_routine[at] }
+
+      end += 1
+    }
+
+    if end - start < smallest_fold { end = start + 1 }
+    stops.push(Stop { start, end })
+    start = end
+  }
+
+  stops
+}
+
+// A message is routine if it has replies or is one, and all of those links are routine. The first
+// and last messages stay in sight, and so does each move to another ticket or channel.
+fn find_routine(conversation: Conversation) -> List<Bool> {
+  claim result.size == conversation.messages.size
+  claim every at, is_routine in result { not (is_routine and conversation.is_unanswered[at]) }
+
+  messages = conversation.messages
+  var is_linked = List.filled(messages.size, false)
+  var has_odd_link = List.filled(messages.size, false)
+  for link in conversation.links {
+    for at in [link.parent, link.reply] {
+      is_linked[at] = true
+      if not is_routine_link(conversation, link) { has_odd_link[at] = true }
+    }
+  }
+
+  List.filled_by(messages.size, at => {
+    0 < at < messages.size - 1
+      and is_linked[at]
+      and not has_odd_link[at]
+      and not stands_out(conversation, at)
+      and is_same_place(messages[at - 1], messages[at])
+  })
+}
+
+// A routine reply is prompt, and neither touches nor skips a message that stands out.
+fn is_routine_link(conversation: Conversation, link: Link) -> Bool {
+  if not (0 < link.reply - link.parent <= prompt_reach) { return false }
+  for at in link.parent..=link.reply {
+    if stands_out(conversation, at) { return false }
+  }
+
+  true
+}
+
+fn stands_out(conversation: Conversation, at: Size) -> Bool {
+  conversation.is_unanswered[at] or conversation.messages[at].content.role == :note
+}
+
+fn is_same_place(a: Message, b: Message) -> Bool {
+  a.tickets() == b.tickets() and a.channels() == b.channels()
+}
