@@ -1,0 +1,45 @@
+import ./export { Row }
+import ./samples { Step, rally, row, story }
+
+fn arcs_of(rows: [Row]) -> List<Text> {
+  layout = Layout.of(Conversation.of(rows), true)
+  List.filled_by(
+    layout.spans.size,
+    at => "{layout.spans[at].left}-{layout.spans[at].right} {layout.sides[at].name} {layout.levels[at]}",
+  )
+}
+
+test "an exchange is a wave, and a fold keeps the arcs that leave it" {
+  expect arcs_of(rally(3)) == ["0-1 above 1", "1-2 below 1"]
+  expect arcs_of(rally(9)) == ["0-1 above 1", "1-2 above 1", "2-3 below 1"]
+}
+
+test "two interleaved answers go on opposite sides" {
+  rows = [
+    row("a", 1, :customer),
+    row("b", 2, :customer),
+    row("c", 3, :agent, "a"),
+    row("d", 4, :agent, "b"),
+  ]
+  expect arcs_of(rows) == ["0-2 above 1", "1-3 below 1"]
+}
+
+test "replies that form a loop share an arc" {
+  expect arcs_of([row("a", 1, :agent, "b"), row("b", 2, :agent, "a")]) == ["0-1 above 1"]
+}
+
+test "the arcs are the replies that don't lie within one fold" (
+  steps: List<Step>,
+  should_fold: Bool,
+) {
+  conversation = Conversation.of(story(steps))
+  layout = Layout.of(conversation, should_fold)
+  var expected = Set<Span>()
+  for link in conversation.links {
+    left = layout.stops.count(stop => stop.end <= link.parent)
+    right = layout.stops.count(stop => stop.end <= link.reply)
+    if left != right { expected.add(Span { left, right }) }
+  }
+
+  expect Set.of(layout.spans) == expected and layout.spans.size == expected.size
+}
