@@ -10,7 +10,7 @@ import ./spans { Side, Span }
 pub type Layout {
   pub readonly stops: List<Stop>,
   pub readonly spans: List<Span>,
-  pub readonly links: List<Link>,  // The first of the replies that the arc stands for.
+  pub readonly links: List<Link>,  // One of the replies that the arc stands for.
   pub readonly sides: List<Side>,
   pub readonly levels: List<Int>,
   pub readonly crossings: Int,
@@ -27,16 +27,13 @@ pub fn Layout.of(conversation: Conversation, should_fold: Bool) -> Layout {
   claim folds_none_of(result.stops, conversation.is_unanswered)
 
   stops = find_stops(conversation, should_fold)
-  arcs = find_arcs(conversation.links, stops)
+  arcs = find_arcs(conversation, stops)
   spans = arcs.keys().sorted_by(span => span.order())
   links = spans.map(span => arcs[span])
 
   // With the agents above and everyone else below, a healthy exchange looks like a wave.
-  preferred = links.map(link => if conversation.messages[link.reply].content.role == :agent {
-    Side.above
-  } else {
-    Side.below
-  })
+  preferred =
+    links.map(link => if is_from_agent(conversation, link) { Side.above } else { Side.below })
 
   sides = choose_sides(spans, preferred)
   levels = choose_levels(spans, sides)
@@ -44,15 +41,20 @@ pub fn Layout.of(conversation: Conversation, should_fold: Bool) -> Layout {
   Layout { stops, spans, links, sides, levels, crossings }
 }
 
-// A reply within a fold has no arc, and replies between the same two stops share one.
-fn find_arcs(links: [Link], stops: [Stop]) -> Map<Span, Link> {
+fn is_from_agent(conversation: Conversation, link: Link) -> Bool {
+  conversation.messages[link.reply].content.role == :agent
+}
+
+// A reply within a fold has no arc. Replies between the same two stops share one, which is an
+// agent's if it can be, or an answered question would seem to have had only an automatic reply.
+fn find_arcs(conversation: Conversation, stops: [Stop]) -> Map<Span, Link> {
   var stop_of = List<Size>(), arcs = Map<Span, Link>()
   for at, stop in stops { stop_of.grow_by(stop.size(), at) }
-  for link in links {
+  for link in conversation.links {
     (from, to) = (stop_of[link.parent], stop_of[link.reply])
-    if from != to {
-      _ = arcs.get_or_insert(Span { left: min(from, to), right: max(from, to) }, link)
-    }
+    if from == to { continue }
+    span = Span { left: min(from, to), right: max(from, to) }
+    if not arcs.has(span) or is_from_agent(conversation, link) { arcs[span] = link }
   }
 
   arcs

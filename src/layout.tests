@@ -24,6 +24,12 @@ test "two interleaved answers go on opposite sides" {
   expect arcs_of(rows) == ["0-2 above 1", "1-3 below 1"]
 }
 
+test "an arc that stands for an answer and an automatic reply is the answer's" {
+  rows = rally(6) + [row("ack", 0, :auto, "m0")]
+  layout = Layout.of(Conversation.of(rows), true)
+  expect layout.stops.size == 3 and layout.links[0] == Link { parent: 0, reply: 2 }
+}
+
 test "replies that form a loop share an arc" {
   expect arcs_of([row("a", 1, :agent, "b"), row("b", 2, :agent, "a")]) == ["0-1 above 1"]
 }

@@ -1,20 +1,25 @@
-// The command: reads an export, and reports on it.
+// The command: reads an export, and prints or saves its picture.
 import cli
 import io
 import system
 import ./conversation { Conversation }
 import ./export
+import ./layout { Layout }
+import ./picture
 
 // Draws a customer's messages on one line, with replies as arcs, and highlights the unanswered
 // ones.
 data Options {
   file: cli.File?,  // the export, as CSV (default: standard input)
+  out: cli.File?,   // save the SVG here (default: standard output)
+  no_fold: Bool,    // show routine messages too
 }
 
-Options is cli.Cli { file as "EXPORT" }
+Options is cli.Cli { file as "EXPORT", out as "-o --out SVG" }
 
 table Cause    | exit_code: u8 {
   bad_export   | 1
+  bad_usage    | 2
   read_failed  | 2
   write_failed | 3
 }
@@ -29,19 +34,34 @@ fn read_export(file: cli.File?) -> Text {
   bytes.into_text() else fail Failure { cause: :bad_export, message: "the export isn't UTF-8" }
 }
 
+fn refuse_overwriting_export(options: Options) {
+  (some(file), some(out)) = (options.file, options.out) else return
+  is_same = io.is_same_file(file.path(), out.path()) catch e {
+    fail Failure { cause: :bad_usage, message: "{e}" }
+  }
+
+  if is_same {
+    fail Failure { cause: :bad_usage, message: "--out would overwrite the export" }
+  }
+}
+
 fn run(options: Options) {
+  refuse_overwriting_export(options)
   text = read_export(options.file)
   conversation = Conversation.of(export.parse(text)) catch e {
     fail Failure { cause: :bad_export, message: "line {e.line}: {e.problem}" }
   }
 
-  unanswered = conversation.is_unanswered.count(it_is => it_is)
-  io.write_stdout(
-    "{conversation.messages.size.with_noun("message", "messages")}, {unanswered} unanswered\n"
-  ) catch e {
+  layout = Layout.of(conversation, not options.no_fold)
+  svg = picture.draw(conversation, layout)
+  io.save_or_print(options.out?.path(), add => add(svg)) catch e {
     fail Failure { cause: :write_failed, message: "{e}" }
   }
+
+  say(picture.summary(conversation, layout))
 }
+
+fn say(message: Str) { io.print_error("arcs: {message}") }
 
 fn main() -> u8 {
   options = cli.read<Options>("arcs") catch e { return cli.report(e) }

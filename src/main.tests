@@ -1,5 +1,5 @@
 // These tests run the real main on a simulated machine.
-import server/scenarios { CommandResult, run_command }
+import server/scenarios { CommandResult, read_file, run_command }
 
 const small_export = """
   id,time,sender,role,reply_to,text
@@ -12,12 +12,44 @@ fn with_tool(scene: fn()) {
   scenarios.run(main, autostart: false, files: [("in.csv", small_export)], scene)
 }
 
-test "reads a file or standard input" with scenarios {
+const summary = "arcs: 3 messages, 1 unanswered, 0 duplicates removed, 0 folded, 0 crossings\n"
+
+test "reads a file or standard input, and prints or saves the picture" with scenarios {
   with_tool(() => {
-    expect run_command("in.csv") == CommandResult { stdout: "3 messages, 1 unanswered\n" }
-    expect run_command("", input: small_export) == run_command("in.csv")
+    printed = run_command("in.csv")
+    expect printed.exit_code == 0
+      and printed.stdout.starts_with("<svg")
+      and printed.stderr == summary
+    expect run_command("", input: small_export) == printed
+    expect run_command("in.csv -o out.svg") == CommandResult { stderr: summary }
+    expect read_file("out.svg") == printed.stdout
     expect run_command("--help").stdout.contains("usage")
   })
+}
+
+const complaint: [u8] = embed "../examples/complaint.csv"
+
+test "the example is folded unless --no-fold is given" with scenarios {
+  with_tool(() => {
+    expect run_command("", input: complaint).stderr
+      == "arcs: 25 messages, 3 unanswered, 3 duplicates removed, 10 folded, 0 crossings\n"
+    expect run_command("--no-fold", input: complaint).stderr
+      == "arcs: 25 messages, 3 unanswered, 3 duplicates removed, 0 folded, 0 crossings\n"
+  })
+}
+
+test "the export is never overwritten, and a bad export saves nothing" with scenarios {
+  with_tool(() => {
+    expect run_command("in.csv -o ./in.csv")
+      == CommandResult { exit_code: 2, stderr: "arcs: --out would overwrite the export\n" }
+    expect read_file("in.csv") == small_export
+    expect run_command("-o out.svg", input: "id").exit_code == 1
+    expect read_file("out.svg") is none
+  })
+}
+
+test "a picture that can't be saved exits with 3" with scenarios {
+  with_tool(() => expect run_command("in.csv -o nowhere/out.svg").exit_code == 3)
 }
 
 test "a bad export exits with 1, and one that can't be read with 2" with scenarios {

@@ -24,7 +24,11 @@ m1,2027-01-04T09:00:00Z,Ann,customer,,Where is my order?
 m2,2027-01-04T09:05:00Z,Bo,note,m1,Asking the warehouse.
 END
 expect_exit 0 "$PROGRAM" in.csv
-expect_text out '2 messages, 1 unanswered'
+expect_text err '2 messages, 1 unanswered'
+expect_text out 'no answer'
+mv out printed.svg
+expect_exit 0 "$PROGRAM" in.csv -o saved.svg
+cmp printed.svg saved.svg
 
 expect_exit 2 "$PROGRAM" missing
 expect_text err 'no such file or folder'

@@ -1,0 +1,87 @@
+// Puts the whole SVG file together.
+import markup
+import unicode
+import ./conversation { Conversation }
+import ./diagram { Block }
+import ./layout { Layout }
+import ./marks { Mark }
+
+const style: Html = embed "style.html"
+const margin = 32
+const block_gap = 20
+const header_width = 1040
+
+pub fn draw(conversation: Conversation, layout: Layout) -> Text {
+  proved require layout.stops.all(stop => stop.end <= conversation.messages.size)
+
+  var blocks: List<Block> = [draw_header(conversation, layout), draw_legend()]
+  if not layout.stops.is_empty() { blocks.push(diagram.draw(conversation, layout)) }
+
+  var placed = List<Html>(), width = 0, y = margin
+  for block in blocks {
+    placed.push("<g transform='translate({margin} {y})'>\n{block.svg}</g>\n")
+    width = max(width, block.width + 2 * margin)
+    y += block.height + block_gap
+  }
+
+  height = y - block_gap + margin
+  svg: Html = """
+    <svg xmlns='http://www.w3.org/2000/svg' width='{width}' height='{height}' viewBox='0 0 {width} {height}'>
+    {style}<rect class='paper' width='{width}' height='{height}'/>
+    {placed}</svg>
+
+    """
+  svg.xml()
+}
+
+pub fn summary(conversation: Conversation, layout: Layout) -> Text {
+  count = conversation.messages.size
+  copies = conversation.messages.sum(message => message.copies.size - 1)
+  folded = layout.stops.filter(stop => stop.is_fold()).sum(stop => stop.size())
+  parts: List<Text> = [
+    count.with_noun("message", "messages"),
+    "{conversation.is_unanswered.count(is_unanswered => is_unanswered).with_commas()} unanswered",
+    "{copies.with_noun("duplicate", "duplicates")} removed",
+    "{folded.with_commas()} folded",
+    layout.crossings.with_noun("crossing", "crossings"),
+  ]
+  parts.join(", ")
+}
+
+fn draw_header(conversation: Conversation, layout: Layout) -> Block {
+  customers = conversation.messages.filter_map(message => if message.content.role == :customer {
+    message.content.sender
+  } else {
+    none
+  })
+
+  title = if customers.is_empty() {
+    "Conversation"
+  } else {
+    "Conversation with {Set.of(customers).keys().join(", ")}"
+  }
+
+  svg: Html = """
+    <text class='title' y='18'>{unicode.truncate(title, 72)}</text>
+    <text class='quiet' y='42'>{summary(conversation, layout)}</text>
+
+    """
+  Block { svg, width: header_width, height: 46 }
+}
+
+fn draw_legend() -> Block {
+  var items = List<Html>(), x = 0
+  for mark in Mark.all {
+    items.push("""
+      <g transform='translate({x + 11} 10) scale(0.55)'>{mark.draw("")}</g>
+      <text class='quiet' x='{x + 28}' y='14'>{mark.label}</text>
+
+      """)
+    x += 44 + mark.label.size * 7
+  }
+
+  items.push(
+    "<text class='quiet' x='{x + 12}' y='14'>An arc has the color of whoever replied.</text>\n"
+  )
+  Block { svg: Html.join(items), width: header_width, height: 20 }
+}
