@@ -1,27 +1,36 @@
-// Draws the line, with its stops and arcs.
+// Draws the line, with its stops and arcs, and under it when each stop was and which tickets hold
+// it.
 import markup
+import time
+import unicode
 import ./conversation { Conversation }
 import ./folds { Stop }
 import ./layout { Layout }
 import ./marks { Mark, caption }
 import ./spans { Side }
+import ./wording
 
 // A piece of the picture, whose top left corner is the origin.
 pub data Block { svg: Html, width: Int, height: Int }
 
-const pitch = 56  // The distance between two stops.
+const pitch = 56   // The distance between two stops.
+const gutter = 96  // Room at the left for the names of the rows.
+const times_height = 40
+const lane_height = 20
 const level_height = 22
 const flag_height = 24  // Room at the top for "no answer".
 
-fn stop_x(at: Int) -> Int { at * pitch + pitch / 2 }
+fn stop_x(at: Int) -> Int { gutter + at * pitch + pitch / 2 }
 fn arc_height(level: Int) -> Int { 16 + level * level_height }
 
 pub fn draw(conversation: Conversation, layout: Layout) -> Block {
   proved require layout.stops.all(stop => stop.end <= conversation.messages.size)
 
   line_y = flag_height + room(layout, :above)
-  height = line_y + room(layout, :below)
-  width = layout.stops.size * pitch
+  times_y = line_y + room(layout, :below)
+  lanes_y = times_y + times_height
+  lanes = stops_by_ticket(conversation, layout.stops)
+  (width, height) = (gutter + layout.stops.size * pitch, lanes_y + lanes.size * lane_height)
   var bands = List<Html>(), stops = List<Html>()
   for at, stop in layout.stops {
     mark = Mark.of(conversation, stop)
@@ -32,7 +41,11 @@ pub fn draw(conversation: Conversation, layout: Layout) -> Block {
   }
 
   arcs = List.filled_by(layout.spans.size, at => draw_arc(conversation, layout, at, line_y))
-  Block { svg: "{bands}<path class='line' d='M0 {line_y}H{width}'/>\n{arcs}{stops}", width, height }
+  svg: Html = """
+    {bands}<path class='line' d='M{gutter} {line_y}H{width}'/>
+    {arcs}{stops}{draw_times(conversation, layout.stops, times_y)}{draw_lanes(lanes, lanes_y)}
+    """
+  Block { svg, width, height }
 }
 
 fn room(layout: Layout, side: Side) -> Int {
@@ -69,3 +82,51 @@ fn draw_arc(conversation: Conversation, layout: Layout, at: Size, line_y: Int) -
   role = conversation.messages[layout.links[at].reply].content.role
   "<path class='arc {role.name}' d='{path}'/>\n"
 }
+
+// The stops are evenly spaced, so each has its time, and its date if that has changed.
+fn draw_times(conversation: Conversation, stops: [Stop], top: Int) -> List<Html> {
+  var labels: List<Html> = ["<text class='small quiet' y='{top + 28}'>Time (UTC)</text>\n"]
+  var last_date: time.Date? = none
+  for at, stop in stops {
+    sent = conversation.messages[stop.start].content.time
+    if last_date != time.date(sent) {
+      labels.push("<text class='date' x='{stop_x(at)}' y='{top + 14}'>{wording.day(sent)}</text>\n")
+    }
+
+    labels.push(
+      "<text class='clock' x='{stop_x(at)}' y='{top + 28}'>{wording.clock(sent)}</text>\n"
+    )
+    last_date = time.date(sent)
+  }
+
+  labels
+}
+
+// The messages of a fold are all in the same tickets.
+fn stops_by_ticket(conversation: Conversation, stops: [Stop]) -> Map<Text, List<Size>> {
+  var lanes = Map<Text, List<Size>>()
+  for at, stop in stops {
+    for ticket in conversation.messages[stop.start].tickets() {
+      lanes.get_or_insert(ticket, []).push(at)
+    }
+  }
+
+  lanes
+}
+
+fn draw_lanes(lanes: Map<Text, List<Size>>, top: Int) -> List<Html> {
+  var drawn = List<Html>(), y = top + lane_height / 2
+  for ticket, stops in lanes {
+    dots = stops.map(at => draw_dot(stop_x(at), y))
+    drawn.push("""
+      <text class='small quiet' y='{y + 4}'><title>{ticket}</title>Ticket {unicode.truncate(ticket, 9)}</text>
+      <path class='lane' d='M{stop_x(stops[0])} {y}H{stop_x(stops[stops.size - 1])}'/>{dots}
+
+      """)
+    y += lane_height
+  }
+
+  drawn
+}
+
+fn draw_dot(x: Int, y: Int) -> Html { "<circle class='dot' cx='{x}' cy='{y}' r='3.5'/>" }

@@ -3,6 +3,11 @@ svg { font-family: Helvetica, Arial, "Liberation Sans", sans-serif; font-size: 1
 .paper { fill: #fff }
 .title { font-size: 22px; font-weight: bold }
 .quiet { fill: #5b6472 }
+.small, .date, .clock { font-size: 11px }
+.date { font-weight: bold; text-anchor: middle }
+.clock { fill: #5b6472; text-anchor: middle }
+.lane { stroke: #dde2e9; stroke-width: 7; stroke-linecap: round }
+.dot { fill: #475569 }
 .line { stroke: #cbd2dc; stroke-width: 2 }
 .band { fill: #fdeceb }
 .flag { fill: #c0261d; font-size: 10px; font-weight: bold; text-anchor: middle }
