@@ -2,12 +2,12 @@
 // it.
 import markup
 import time
-import unicode
 import ./conversation { Conversation }
 import ./folds { Stop }
 import ./layout { Layout }
 import ./marks { Mark, caption }
 import ./spans { Side }
+import ./typeset
 import ./wording
 
 // A piece of the picture, whose top left corner is the origin.
@@ -119,7 +119,7 @@ fn draw_lanes(lanes: Map<Text, List<Size>>, top: Int) -> List<Html> {
   for ticket, stops in lanes {
     dots = stops.map(at => draw_dot(stop_x(at), y))
     drawn.push("""
-      <text class='small quiet' y='{y + 4}'><title>{ticket}</title>Ticket {unicode.truncate(ticket, 9)}</text>
+      <text class='small quiet' y='{y + 4}'><title>{ticket}</title>{typeset.fit("Ticket {ticket}", gutter + pitch / 2)}</text>
       <path class='lane' d='M{stop_x(stops[0])} {y}H{stop_x(stops[stops.size - 1])}'/>{dots}
 
       """)

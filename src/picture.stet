@@ -1,21 +1,24 @@
 // Puts the whole SVG file together.
 import markup
-import unicode
 import ./conversation { Conversation }
 import ./diagram { Block }
 import ./layout { Layout }
 import ./marks { Mark }
+import ./transcript
+import ./typeset
 
 const style: Html = embed "style.html"
 const margin = 32
 const block_gap = 20
-const header_width = 1040
 
 pub fn draw(conversation: Conversation, layout: Layout) -> Text {
   proved require layout.stops.all(stop => stop.end <= conversation.messages.size)
 
   var blocks: List<Block> = [draw_header(conversation, layout), draw_legend()]
-  if not layout.stops.is_empty() { blocks.push(diagram.draw(conversation, layout)) }
+  if not layout.stops.is_empty() {
+    blocks.push(diagram.draw(conversation, layout))
+    blocks.push(transcript.draw(conversation, layout.stops))
+  }
 
   var placed = List<Html>(), width = 0, y = margin
   for block in blocks {
@@ -61,12 +64,13 @@ fn draw_header(conversation: Conversation, layout: Layout) -> Block {
     "Conversation with {Set.of(customers).keys().join(", ")}"
   }
 
+  // The title's letters are nearly twice as wide as those that typeset measures.
   svg: Html = """
-    <text class='title' y='18'>{unicode.truncate(title, 72)}</text>
+    <text class='title' y='18'>{typeset.fit(title, transcript.width / 2)}</text>
     <text class='quiet' y='42'>{summary(conversation, layout)}</text>
 
     """
-  Block { svg, width: header_width, height: 46 }
+  Block { svg, width: transcript.width, height: 46 }
 }
 
 fn draw_legend() -> Block {
@@ -77,11 +81,11 @@ fn draw_legend() -> Block {
       <text class='quiet' x='{x + 28}' y='14'>{mark.label}</text>
 
       """)
-    x += 44 + mark.label.size * 7
+    x += 50 + typeset.width(mark.label)
   }
 
   items.push(
     "<text class='quiet' x='{x + 12}' y='14'>An arc has the color of whoever replied.</text>\n"
   )
-  Block { svg: Html.join(items), width: header_width, height: 20 }
+  Block { svg: Html.join(items), width: transcript.width, height: 20 }
 }

@@ -26,4 +26,9 @@ svg { font-family: Helvetica, Arial, "Liberation Sans", sans-serif; font-size: 1
 .mark.note { fill: #fdf0c8; stroke: #b7791f }
 .mark.auto { fill: #eef0f3; stroke: #8b95a3 }
 .mark.fold { fill: #e6effa; stroke: #7f9dc2 }
+.stripe { fill: #f7f8fa }
+.remark { fill: #5b6472; font-style: italic }
+.row.note .stripe { fill: #fef9e9 }
+.row.unanswered .stripe { fill: #fdeceb }
+.row.unanswered .remark { fill: #c0261d; font-style: normal }
 </style>
