@@ -1,11 +1,13 @@
 // The command: reads an export, and prints or saves its picture.
 import cli
 import io
+import printf
 import system
 import ./conversation { Conversation }
 import ./export
 import ./layout { Layout }
 import ./picture
+import ./warnings
 
 // Draws a customer's messages on one line, with replies as arcs, and highlights the unanswered
 // ones.
@@ -52,6 +54,10 @@ fn run(options: Options) {
     fail Failure { cause: :bad_export, message: "line {e.line}: {e.problem}" }
   }
 
+  for warning in warnings.find(conversation) {
+    say("warning: line {warning.line}: {warning.problem}")
+  }
+
   layout = Layout.of(conversation, not options.no_fold)
   svg = picture.draw(conversation, layout)
   io.save_or_print(options.out?.path(), add => add(svg)) catch e {
@@ -61,7 +67,10 @@ fn run(options: Options) {
   say(picture.summary(conversation, layout))
 }
 
-fn say(message: Str) { io.print_error("arcs: {message}") }
+// An id may hold control characters, which mustn't reach a terminal.
+fn say(message: Str) {
+  io.print_error("arcs: {printf.replace_control_chars(message)}")
+}
 
 fn main() -> u8 {
   options = cli.read<Options>("arcs") catch e { return cli.report(e) }

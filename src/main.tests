@@ -65,3 +65,25 @@ test "a bad export exits with 1, and one that can't be read with 2" with scenari
       == CommandResult { exit_code: 2, stderr: "arcs: \"x\": no such file or folder\n" }
   })
 }
+
+test "a reply to a missing or later message gets a warning, and answers nothing" with scenarios {
+  input = """
+    id,time,sender,role,reply_to
+    q,2027-01-04T09:00:00Z,Ann,customer,
+    tie,2027-01-04T09:00:00Z,Bo,note,q
+    lost,2027-01-04T09:05:00Z,Bo,agent,gone
+    early,2027-01-04T08:00:00Z,Bo,agent,q
+    """
+  with_tool(() => {
+    expect run_command("-o out.svg", input: input) == CommandResult {
+      stderr: """
+        arcs: warning: line 4: it replies to "gone", which isn't in the export
+        arcs: warning: line 5: it replies to "q", which has a later time
+        arcs: 4 messages, 1 unanswered, 0 duplicates removed, 0 folded, 0 crossings
+
+        """,
+    }
+
+    expect not run_command("", input: input.replace("gone", "\u{1b}[2J")).stderr.contains("\u{1b}")
+  })
+}

@@ -1,0 +1,34 @@
+// Finds the replies that the export got wrong. They don't stop the picture, but they may be why a
+// message looks unanswered.
+import ./conversation { Conversation }
+
+pub data Warning { line: Int, problem: Text }
+
+// Returns them in the order of their lines.
+pub fn find(conversation: Conversation) -> List<Warning> {
+  var times = Map<Text, Moment>(), warnings = List<Warning>()
+  for message in conversation.messages {
+    for row in message.copies { times[row.id] = row.content.time }
+  }
+
+  for message in conversation.messages {
+    for row in message.copies {
+      for id in row.replies_to {
+        if problem_with_reply(row.content.time, times.get(id)) is some(problem) {
+          warnings.push(Warning {
+            line: row.line,
+            problem: "it replies to \"{id}\", which {problem}",
+          })
+        }
+      }
+    }
+  }
+
+  warnings.sort_by(warning => warning.line)
+  warnings
+}
+
+fn problem_with_reply(sent: Moment, parent_sent: Moment?) -> Str? {
+  earliest = parent_sent else return "isn't in the export"
+  if sent < earliest { "has a later time" } else { none }
+}
