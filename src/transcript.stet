@@ -93,6 +93,8 @@ fn replies_instead(conversation: Conversation) -> List<Set<Text>> {
 
 // Pointing at a row shows what had to be cut short.
 fn draw_row(conversation: Conversation, stop: Stop, entry: Entry, height: Int) -> Html {
+  proved require stop.end <= conversation.messages.size
+
   mark = Mark.of(conversation, stop)
   first = conversation.messages[stop.start]
   sent = first.content.time
