@@ -59,7 +59,6 @@ fn find_unanswered(messages: [Message], links: [Link]) -> List<Bool> {
 
   var is_unanswered = messages.map(message => message.content.role == :customer)
   for done, link in links {
-    invariant is_unanswered.size == messages.size
     invariant every at, message in messages {
       is_unanswered[at]
         == (message.content.role == :customer and not any seen in links[..done] {

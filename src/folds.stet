@@ -40,7 +40,6 @@ pub fn find_stops(conversation: Conversation, should_fold: Bool) -> List<Stop> {
   var stops = List<Stop>(), start = 0
   while start < is_routine.size {
     invariant covers(stops, start) and 0 <= start <= is_routine.size
-    invariant folds_none_of(stops, conversation.is_unanswered)
 
     var end = start
     while should_fold and end < is_routine.size and is_routine[end] {

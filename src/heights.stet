@@ -60,12 +60,7 @@ fn lowest_free_level(spans: [Span], sides: [Side], levels: [Int]) -> Int {
     }
   }
 
-  spec floor = level
-  while taken.has(level) {
-    invariant level >= floor
-
-    level += 1
-  }
+  while taken.has(level) { level += 1 }
 
   level
 }

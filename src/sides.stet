@@ -37,7 +37,6 @@ pub fn count_crossings(spans: [Span], sides: [Side]) -> Int {
     invariant total >= 0 and (total == 0) == is_clean_up_to(spans, sides, at)
 
     for earlier in first_overlapping(spans, at)..at {
-      invariant total >= 0
       invariant (total == 0)
         == (is_clean_up_to(spans, sides, at) and every x in 0..earlier {
           if alternate(spans[x], span) { sides[x] != sides[at] }
@@ -120,7 +119,6 @@ fn Groups.oppose(edit self, a: Size, b: Size) {
   if kept == joined { return }
   must_flip = @sides[a] == @sides[b]
   for at in joined..@leaders.size {
-    invariant @leaders.size == old @leaders.size and @sides.size == old @sides.size
     invariant every x in 0..@leaders.size {
       is_moved = x < at and (old @leaders)[x] == joined
       @leaders[x] == (if is_moved { kept } else { (old @leaders)[x] })
@@ -143,15 +141,10 @@ fn separate_crossing_arcs(spans: [Span], preferred: [Side]) -> List<Side> {
 
   var groups = Groups {}
   for at, span in spans {
-    invariant groups.leaders.size == at
-    invariant groups.joins_crossings(spans, at)
-    invariant every split: List<Side> {
-      if has_no_crossings(spans, split) { groups.fits(split) }
-    }
-
     groups.add(preferred[at])
     for earlier in first_overlapping(spans, at)..at {
-      invariant groups.leaders.size == at + 1
+      // Arcs that cross share a group, and any split without crossings has every group as it's
+      // here, or flipped. So if there's such a split, this is one too.
       invariant groups.joins_crossings(spans, at)
       invariant every x in 0..earlier {
         if alternate(spans[x], span) { groups.leaders[x] == groups.leaders[at] }
