@@ -1,4 +1,3 @@
-import xml
 import ./export { Row }
 import ./samples { Step, row, story }
 
@@ -7,8 +6,35 @@ fn svg_of(rows: [Row]) -> Text {
   draw(conversation, Layout.of(conversation, true))
 }
 
+// Checks what a browser needs to show the file at all: tags that balance, known entities, and no
+// character that XML forbids.
+fn is_well_formed(svg: Str) -> Bool {
+  var open = List<Text>()
+  for piece in svg.split('<').list()[1..] {
+    (tag, some(text)) = piece.cut('>') else return false
+    if tag.count("'") % 2 == 1 or text.contains("]]>") { return false }
+    if tag.strip_prefix("/") is some(name) {
+      if open.pop() != name { return false }
+    } else if not tag.ends_with("/") {
+      open.push(tag.cut(' ').0)
+    }
+  }
+
+  entities = ["&amp;", "&lt;", "&gt;", "&quot;", "&#39;", "&#13;"].sum(entity => svg.count(entity))
+  open.is_empty() and entities == svg.count("&") and not svg.char_list().any(c => is_forbidden(c))
+}
+
+fn is_forbidden(c: Char) -> Bool {
+  (c < ' ' and c is not '\n' | '\t' | '\r') or c is '\u{fffe}' | '\u{ffff}'
+}
+
+test "the check refuses broken XML" {
+  expect is_well_formed("<a x='1'><b/>&lt;</a>")
+  expect not is_well_formed(each("<a><b></a>", "<a>", "<a>&</a>", "<a x='''/>", "<a>\u{1}</a>"))
+}
+
 test "an empty export is a picture too" {
-  _ = xml.read_all(svg_of([]), xml.Limits {})
+  expect is_well_formed(svg_of([]))
   expect svg_of([]).contains("0 messages, 0 unanswered")
 }
 
@@ -17,7 +43,7 @@ test "no text from the export becomes markup" (noise: Text) {
   var question = row("q", 1, :customer, hostile, ticket: hostile)
   (question.content.sender, question.content.text, question.channel) = (hostile, hostile, hostile)
   svg = svg_of([question])
-  _ = xml.read_all(svg, xml.Limits {})
+  expect is_well_formed(svg)
   expect not svg.contains("<script")
 }
 
@@ -25,6 +51,7 @@ test "each stop and arc is drawn once, and each unanswered message is flagged" (
   conversation = Conversation.of(story(steps))
   layout = Layout.of(conversation, true)
   svg = draw(conversation, layout)
+  expect is_well_formed(svg)
   expect svg.count("class='stop'") == layout.stops.size
   expect svg.count("class='arc ") == layout.spans.size
   expect svg.count("class='band'")
