@@ -1,5 +1,5 @@
-import random
-import ./samples { Step, row, story }
+import ./samples { row }
+import ./stories { Scene, Story, number_of }
 
 fn order_of(rows: [Row]) -> Text {
   Conversation.of(rows).messages.map(message => message.copies[0].id).join(" ")
@@ -48,21 +48,35 @@ test "an answer may have the question's own time, but not an earlier one" {
   expect unanswered_in([row("r", 4, :agent, "q"), row("q", 5, :customer)]) == ["q"]
 }
 
-test "a story comes back from its shuffled rows and copies" (steps: List<Step>, seed: u64) {
-  var rows = story(steps), rng = random.new(seed), forgotten = List<Text>()
-  rng.shuffle(edit rows)
-  for at, step in steps {
-    var is_answered = false
-    for later in at + 1..steps.size {
-      if steps[later].role == :agent and later - steps[later].back == at { is_answered = true }
-    }
+fn numbers_in(conversation: Conversation) -> List<Int> {
+  conversation.messages.map(message => number_of(message.copies[0].id))
+}
 
-    if step.role == :customer and not is_answered { forgotten.push("m{at}") }
-  }
-
-  conversation = Conversation.of(rows)
-  expect conversation.messages.size == steps.size
+test "a story comes back from its shuffled rows and copies" (scenes: List<Scene>, seed: u64) {
+  story = Story.of(scenes, seed)
+  conversation = Conversation.of(story.rows)
+  numbers = numbers_in(conversation)
+  expect numbers.sorted() == List.filled_by(story.sent.size, number => number)
   expect conversation.messages.map(message => message.content.time).is_sorted()
-  expect conversation.links.all(link => link.parent < link.reply)
-  expect unanswered_in(rows).sorted() == forgotten.sorted()
+  for at, number in numbers {
+    parents = conversation.links.filter(link => link.reply == at).map(link => numbers[link.parent])
+    expect parents.sorted() == story.sent[number].parents.keys().sorted()
+    expect conversation.messages[at].content == story.sent[number].content
+    expect conversation.is_unanswered[at] == story.is_unanswered(number)
+  }
+}
+
+test "a reply follows its parent, unless it's dated before it or they form a loop" (
+  scenes: List<Scene>,
+  seed: u64,
+) {
+  story = Story.of(scenes, seed)
+  conversation = Conversation.of(story.rows)
+  numbers = numbers_in(conversation)
+  for link in conversation.links {
+    (parent, reply) = (numbers[link.parent], numbers[link.reply])
+    expect link.parent < link.reply
+      or story.sent[reply].content.time < story.sent[parent].content.time
+      or story.follows_at_once(parent, reply)
+  }
 }

@@ -1,5 +1,6 @@
 import ./export { Row }
-import ./samples { Step, rally, row, story }
+import ./samples { rally, row }
+import ./stories { Scene, Story }
 
 fn sizes(rows: [Row], should_fold: Bool = true) -> List<Int> {
   find_stops(Conversation.of(rows), should_fold).map(stop => stop.size())
@@ -43,18 +44,11 @@ test "a move to another ticket or channel stays in sight" {
   expect sizes(rows) == [1, 3, 1, 4, 1]
 }
 
-test "a fold holds no note and nothing unanswered" (before: u8, steps: List<Step>) {
-  // Random steps are seldom routine, so they come after some that are.
-  routine = List.filled_by(before % 9, at => Step {
-    role: if at % 2 == 0 { :customer } else { :agent },
-    wait: 1,
-    back: 1,
-    copy_kind: :single,
-  })
-
-  conversation = Conversation.of(story(routine + steps))
+test "a fold holds no note and nothing unanswered" (scenes: List<Scene>) {
+  story = Story.of(scenes)
+  conversation = Conversation.of(story.rows)
   stops = find_stops(conversation, true)
-  expect stops.sum(stop => stop.size()) == routine.size + steps.size
+  expect stops.sum(stop => stop.size()) == story.sent.size
   for stop in stops.filter(stop => stop.is_fold()) {
     expect not conversation.is_unanswered[stop.start..stop.end].has(true)
     expect conversation.messages[stop.start..stop.end].all(message => message.content.role != :note)

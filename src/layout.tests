@@ -1,5 +1,6 @@
 import ./export { Row }
-import ./samples { Step, rally, row, story }
+import ./samples { rally, row }
+import ./stories { Scene, Story }
 
 fn arcs_of(rows: [Row]) -> List<Text> {
   layout = Layout.of(Conversation.of(rows), true)
@@ -35,16 +36,18 @@ test "replies that form a loop share an arc" {
 }
 
 test "the arcs are the replies that don't lie within one fold" (
-  steps: List<Step>,
+  scenes: List<Scene>,
   should_fold: Bool,
 ) {
-  conversation = Conversation.of(story(steps))
+  conversation = Conversation.of(Story.of(scenes).rows)
   layout = Layout.of(conversation, should_fold)
   var expected = Set<Span>()
   for link in conversation.links {
-    left = layout.stops.count(stop => stop.end <= link.parent)
-    right = layout.stops.count(stop => stop.end <= link.reply)
-    if left != right { expected.add(Span { left, right }) }
+    from = layout.stops.count(stop => stop.end <= link.parent)
+    to = layout.stops.count(stop => stop.end <= link.reply)
+    if from != to {
+      expected.add(Span { left: min(from, to), right: max(from, to) })
+    }
   }
 
   expect Set.of(layout.spans) == expected and layout.spans.size == expected.size

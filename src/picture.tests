@@ -1,5 +1,6 @@
 import ./export { Row }
-import ./samples { Step, row, story }
+import ./samples { row }
+import ./stories { Scene, Story }
 
 fn svg_of(rows: [Row]) -> Text {
   conversation = Conversation.of(rows)
@@ -47,8 +48,10 @@ test "no text from the export becomes markup" (noise: Text) {
   expect not svg.contains("<script")
 }
 
-test "each stop and arc is drawn once, and each unanswered message is flagged" (steps: List<Step>) {
-  conversation = Conversation.of(story(steps))
+test "each stop and arc is drawn once, and each unanswered message is flagged" (
+  scenes: List<Scene>,
+) {
+  conversation = Conversation.of(Story.of(scenes).rows)
   layout = Layout.of(conversation, true)
   svg = draw(conversation, layout)
   expect is_well_formed(svg)
@@ -73,8 +76,8 @@ fn read_arc(line: Str) -> Drawn {
   Drawn { left: numbers[0], right: numbers[15], rise: numbers[1] - numbers[8] }
 }
 
-test "the drawn arcs nest by height, and cross as often as the summary says" (steps: List<Step>) {
-  svg = svg_of(story(steps))
+test "the drawn arcs nest by height, and cross as often as the summary says" (scenes: List<Scene>) {
+  svg = svg_of(Story.of(scenes).rows)
   arcs =
     svg.lines().filter(line => line.starts_with("<path class='arc ")).map(line => read_arc(line))
   var crossings = 0

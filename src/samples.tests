@@ -14,39 +14,6 @@ pub fn row(id: Str, minute: Int, role: Role, replies_to: Str = "", ticket: Str =
   }
 }
 
-// A message for a generated story. It may reply to one that's a few places back, and have a copy.
-pub data Step { role: Role, wait: Wait, back: Back, copy_kind: CopyKind }
-type Wait = Int where 0 <= it <= 2
-type Back = Int where 0 <= it <= 5
-pub type CopyKind = single | same_id | new_id
-
-// Returns the rows of a story in which message n has the text "m{n}". A reply names its parent's
-// renumbered copy, if it has one.
-pub fn story(steps: [Step]) -> List<Row> {
-  var rows = List<Row>(), minute = 0
-  for at, step in steps {
-    minute += step.wait
-    parent = at - step.back
-    parent_id = if step.back == 0 or parent < 0 {
-      ""
-    } else if steps[parent].copy_kind == :new_id {
-      "copy{parent}"
-    } else {
-      "m{parent}"
-    }
-
-    original = row("m{at}", minute, step.role, parent_id, ticket: "T1")
-    rows.push(original)
-    match step.copy_kind {
-      :single => {}
-      :same_id => rows.push(Row { ..original, ticket: "T2" })
-      :new_id => rows.push(Row { ..original, ticket: "T2", id: "copy{at}", replies_to: [] })
-    }
-  }
-
-  rows
-}
-
 pub type Point = Int where 0 <= it <= 11
 
 // Returns the distinct spans between these pairs of points, in the order that a layout needs.
