@@ -1,8 +1,8 @@
 // A customer's distinct messages in time order, with their replies, and which were never answered.
-import graph
 import ./export { Row }
 import ./messages { Message, check_ids, counts_each_once, is_copy, merge_copies }
 import ./replies { Link, are_all_links, find_links, has_unique_ids, replies_to }
+import ./ties { parents_first }
 
 pub type Conversation {
   pub readonly messages: List<Message>,
@@ -83,13 +83,8 @@ fn thread_ranks(messages: [Message]) -> Map<Text, Int> {
 
   ties = find_links(messages)
     .filter(link => messages[link.parent].content.time == messages[link.reply].content.time)
-    .map(link => (Int(link.reply), Int(link.parent)))
-  parents =
-    graph.Graph.from_edges(messages.size, ties) else panic("a billion messages don't fit in memory")
   var ranks = Map<Text, Int>()
-  for rank, at in parents.postorder(List.filled_by(messages.size, at => at)) {
-    ranks[messages[at].copies[0].id] = rank
-  }
+  for rank, at in parents_first(messages.size, ties) { ranks[messages[at].copies[0].id] = rank }
 
   ranks
 }

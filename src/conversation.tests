@@ -17,6 +17,17 @@ test "at one instant, a reply follows its parent, and others keep the export's o
   expect order_of([row("y", 1, :customer), row("x", 1, :customer)]) == "y x"
 }
 
+test "a reply to several messages of its instant doesn't reorder them" {
+  expect order_of([row("c", 1, :agent, "b a"), row("a", 1, :customer), row("b", 1, :customer)])
+    == "a b c"
+  expect order_of([
+    row("d", 1, :agent, "b c"),
+    row("a", 1, :customer),
+    row("b", 1, :customer),
+    row("c", 1, :customer, "a"),
+  ]) == "a b c d"
+}
+
 test "replies that form a loop lose no message" {
   expect order_of([row("a", 1, :customer, "b"), row("b", 1, :agent, "a")]) == "b a"
 }
@@ -79,4 +90,30 @@ test "a reply follows its parent, unless it's dated before it or they form a loo
       or story.sent[reply].content.time < story.sent[parent].content.time
       or story.follows_at_once(parent, reply)
   }
+}
+
+test "at one instant, a message is passed over only while it waits for a parent" (
+  scenes: List<Scene>,
+  seed: u64,
+) {
+  conversation = Conversation.of(Story.of(scenes, seed).rows.map(each_row => to_the_hour(each_row)))
+  for at, message in conversation.messages {
+    tied = conversation.links.filter(link => {
+      link.reply == at
+        and link.parent < at
+        and conversation.messages[link.parent].content.time == message.content.time
+    })
+
+    ready_at = tied.map(link => link.parent + 1).max() else 0
+    for other in conversation.messages[ready_at..at] {
+      expect other.content.time < message.content.time
+        or other.copies[0].line < message.copies[0].line
+    }
+  }
+}
+
+// Rounds the time down, so that many messages tie.
+fn to_the_hour(take exact: Row) -> Row {
+  exact.content.time = Moment.from_seconds(exact.content.time.seconds() / 3600 * 3600)
+  exact
 }
