@@ -17,7 +17,7 @@ It's a UTF-8 CSV file with a header. The columns may come in any order, and othe
 
 | Column | Holds |
 |-|-|
-| `id` | The message's id, which no other message in any ticket has |
+| `id` | The message's id, which no other message in any ticket has. It can't contain `;` |
 | `time` | A time with its zone, as in `2027-01-04T09:30:00Z` or `2027-01-04T10:30:00+01:00` |
 | `sender` | A name or an address |
 | `role` | `customer`, `agent`, `note` (internal) or `auto` (an automatic reply) |

@@ -47,6 +47,12 @@ fn read_rows(text: Str) -> List<Row> {
 fn read_row(reader: csv.Reader) -> Row {
   line = reader.line
   id = required_cell(reader, "id")
+
+  // A reply to "a;b" would be taken as the answer to a.
+  if id.has(';') {
+    fail Invalid { line, problem: "the id has a ; in it, so no reply could name it" }
+  }
+
   sent = time.parse(required_cell(reader, "time")) else fail Invalid {
     line,
     problem: "the time isn't like 2027-01-04T09:30:00Z or 2027-01-04T10:30:00+01:00",

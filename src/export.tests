@@ -30,6 +30,7 @@ test "a header alone is an empty export" { expect parse(header).is_empty() }
 
 table Mistake | row: Str                                | problem: Str {
   no_id       | ",2027-01-04T09:30:00Z,Ann,customer,"   | "the id is blank"
+  split_id    | "m0;1,2027-01-04T09:30:00Z,Ann,auto,"   | "the id has a ;"
   no_sender   | "m1,2027-01-04T09:30:00Z, ,customer,"   | "the sender is blank"
   no_role     | "m1,2027-01-04T09:30:00Z,Ann,,"         | "the role is blank"
   odd_role    | "m1,2027-01-04T09:30:00Z,Ann,private,"  | "the role isn't"
