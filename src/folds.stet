@@ -8,6 +8,7 @@ pub data Stop { start: Size, end: Size } where start < end
 
 pub fn Stop.size(self) -> Int { @end - @start }
 pub fn Stop.is_fold(self) -> Bool { @size() > 1 }
+pub spec fn Stop.holds(self, at: Int) -> Bool { @start <= at < @end }
 
 // Two messages are as quick to read as a fold.
 const smallest_fold = 3

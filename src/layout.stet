@@ -1,5 +1,6 @@
 // Everything that the picture shows, before it's given pixels.
 import ./conversation { Conversation }
+import ./export { Role }
 import ./folds { Stop, covers, find_stops, folds_none_of }
 import ./heights { are_nested, choose_levels }
 import ./replies { Link }
@@ -21,15 +22,57 @@ pub type Layout {
   }
   claim (@crossings == 0) == has_no_crossings(@spans, @sides)
   claim are_nested(@spans, @sides, @levels)
+  claim every later, span in @spans {
+    every earlier in 0..later { @spans[earlier] != span }
+  }
+
+// Says that the span's ends are the stops of a reply and its parent, whichever comes first.
+pub spec fn joins(span: Span, link: Link, stops: [Stop]) -> Bool {
+  span.right < stops.size
+    and stops[span.left].holds(min(link.parent, link.reply))
+    and stops[span.right].holds(max(link.parent, link.reply))
+}
+
+pub spec fn is_within_a_fold(link: Link, stops: [Stop]) -> Bool {
+  any stop in stops { stop.holds(link.parent) and stop.holds(link.reply) }
+}
+
+pub spec fn Layout.every_arc_is_a_reply(self, conversation: Conversation) -> Bool {
+  every at, link in @links {
+    conversation.links.has(link) and joins(@spans[at], link, @stops)
+  }
+}
+
+// An agent's reply has an arc that's an agent's, whoever shares it.
+pub spec fn Layout.every_reply_has_an_arc(self, conversation: Conversation) -> Bool {
+  every link in conversation.links {
+    is_within_a_fold(link, @stops) or any at, span in @spans {
+      joins(span, link, @stops)
+        and if has_role(conversation, link.reply, :agent) {
+          has_role(conversation, @links[at].reply, :agent)
+        }
+    }
+  }
+}
+
+pub spec fn has_role(conversation: Conversation, at: Int, role: Role) -> Bool {
+  0 <= at < conversation.messages.size and conversation.messages[at].content.role == role
+}
 
 pub fn Layout.of(conversation: Conversation, should_fold: Bool) -> Layout {
   claim covers(result.stops, conversation.messages.size)
   claim folds_none_of(result.stops, conversation.is_unanswered)
+  claim result.every_arc_is_a_reply(conversation)
+  claim result.every_reply_has_an_arc(conversation)
 
   stops = find_stops(conversation, should_fold)
   arcs = find_arcs(conversation, stops)
   spans = arcs.keys().sorted_by(span => span.order())
   links = spans.map(span => arcs[span])
+  prove every span, _ in arcs { spans.has(span) }
+  prove every span, link in arcs {
+    any at, sorted in spans { sorted == span and links[at] == link }
+  }
 
   // With the agents above and everyone else below, a healthy exchange looks like a wave.
   preferred =
@@ -48,9 +91,20 @@ fn is_from_agent(conversation: Conversation, link: Link) -> Bool {
 // A reply within a fold has no arc. Replies between the same two stops share one, which is an
 // agent's if it can be, or an answered question would seem to have had only an automatic reply.
 fn find_arcs(conversation: Conversation, stops: [Stop]) -> Map<Span, Link> {
-  var stop_of = List<Size>(), arcs = Map<Span, Link>()
-  for at, stop in stops { stop_of.grow_by(stop.size(), at) }
-  for link in conversation.links {
+  proved require covers(stops, conversation.messages.size)
+  claim every span, link in result { conversation.links.has(link) and joins(span, link, stops) }
+  claim every link in conversation.links {
+    is_within_a_fold(link, stops) or has_arc(result, link, conversation, stops)
+  }
+
+  stop_of = stop_of_each_message(stops, conversation.messages.size)
+  var arcs = Map<Span, Link>()
+  for done, link in conversation.links {
+    invariant every span, kept in arcs { conversation.links.has(kept) and joins(span, kept, stops) }
+    invariant every seen in conversation.links[..done] {
+      is_within_a_fold(seen, stops) or has_arc(arcs, seen, conversation, stops)
+    }
+
     (from, to) = (stop_of[link.parent], stop_of[link.reply])
     if from == to { continue }
     span = Span { left: min(from, to), right: max(from, to) }
@@ -58,4 +112,40 @@ fn find_arcs(conversation: Conversation, stops: [Stop]) -> Map<Span, Link> {
   }
 
   arcs
+}
+
+spec fn has_arc(
+  arcs: Map<Span, Link>,
+  link: Link,
+  conversation: Conversation,
+  stops: [Stop],
+) -> Bool {
+  any span, kept in arcs {
+    joins(span, link, stops)
+      and if has_role(conversation, link.reply, :agent) {
+        has_role(conversation, kept.reply, :agent)
+      }
+  }
+}
+
+fn stop_of_each_message(stops: [Stop], count: Size) -> List<Size> {
+  proved require covers(stops, count)
+  claim result.size == count
+  claim every message, at in result { at < stops.size and stops[at].holds(message) }
+  claim every later, at in result {
+    every earlier in 0..later { result[earlier] <= at }
+  }
+
+  var stop_of = List<Size>()
+  for at, stop in stops {
+    invariant stop_of.size == if at == 0 { 0 } else { stops[at - 1].end }
+    invariant every message, found in stop_of { found < at and stops[found].holds(message) }
+    invariant every later, found in stop_of {
+      every earlier in 0..later { stop_of[earlier] <= found }
+    }
+
+    stop_of.grow_by(stop.size(), at)
+  }
+
+  stop_of
 }
