@@ -31,11 +31,25 @@ pub spec fn folds_none_of(stops: [Stop], marks: [Bool]) -> Bool {
   }
 }
 
+pub spec fn hides_no_note_or_end(fold: Stop, messages: [Message]) -> Bool {
+  0 < fold.start
+    and fold.end < messages.size
+    and every at in fold.start..fold.end { messages[at].content.role != :note }
+}
+
 pub fn find_stops(conversation: Conversation, should_fold: Bool) -> List<Stop> {
   claim covers(result, conversation.messages.size)
 
   // An unanswered message is never folded away.
   claim folds_none_of(result, conversation.is_unanswered)
+
+  claim every stop in result {
+    if stop.end > stop.start + 1 {
+      should_fold
+        and stop.end >= stop.start + 3
+        and hides_no_note_or_end(stop, conversation.messages)
+    }
+  }
 
   is_routine = find_routine(conversation)
   var stops = List<Stop>(), start = 0
@@ -62,6 +76,11 @@ pub fn find_stops(conversation: Conversation, should_fold: Bool) -> List<Stop> {
 fn find_routine(conversation: Conversation) -> List<Bool> {
   claim result.size == conversation.messages.size
   claim every at, is_routine in result { not (is_routine and conversation.is_unanswered[at]) }
+  claim every at, is_routine in result {
+    if is_routine {
+      0 < at < result.size - 1 and conversation.messages[at].content.role != :note
+    }
+  }
 
   messages = conversation.messages
   var is_linked = List.filled(messages.size, false)

@@ -12,9 +12,25 @@ pub table Mark | label: Str {
   fold         | "Folded routine"
 }
 
+// Says that what the legend says of this mark is true of the stop.
+pub spec fn Mark.describes(self, conversation: Conversation, stop: Stop) -> Bool {
+  if stop.end > conversation.messages.size { return false }
+  if stop.end > stop.start + 1 { return self == :fold }
+  role = conversation.messages[stop.start].content.role
+  match self {
+    :unanswered => conversation.is_unanswered[stop.start]
+    :customer => role == :customer and not conversation.is_unanswered[stop.start]
+    :agent => role == :agent
+    :note => role == :note
+    :auto => role == :auto
+    :fold => false
+  }
+}
+
 pub fn Mark.of(conversation: Conversation, stop: Stop) -> Mark {
   proved require stop.end <= conversation.messages.size
   claim (result == :unanswered) == (stop.size() == 1 and conversation.is_unanswered[stop.start])
+  claim result.describes(conversation, stop)
 
   if stop.is_fold() { return :fold }
   match conversation.messages[stop.start].content.role {
