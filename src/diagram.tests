@@ -8,8 +8,9 @@ test "a merged message has a dot in each of its tickets, and each day is named o
     row("c", 24 * 60, :customer),
   ])
   layout = Layout.of(conversation, true)
-  lanes = stops_by_ticket(conversation, layout.stops)
-  expect lanes.size == 2 and lanes["T1"] == [0] and lanes["T2"] == [0, 1]
+  stops = place_stops(conversation, layout)
+  lanes = dots_by_ticket(conversation, stops)
+  expect lanes.size == 2 and lanes["T1"] == [stops[0].x] and lanes["T2"] == [stops[0].x, stops[1].x]
 
   svg = draw(conversation, layout).svg.into_text()
   expect svg.count("class='dot'") == 3

@@ -23,6 +23,19 @@ pub spec fn covers(stops: [Stop], count: Int) -> Bool {
   }) and count == if stops.size == 0 { 0 } else { stops[stops.size - 1].end }
 }
 
+pub proof fn are_in_order(stops: [Stop], count: Int) {
+  require covers(stops, count)
+  claim every later, stop in stops {
+    every earlier in 0..later { stops[earlier].end <= stop.start }
+  }
+
+  claim every at in 0..count {
+    any stop in stops { stop.holds(at) }
+  }
+
+  if stops.last() is some(last) { are_in_order(stops[..stops.size - 1], last.start) }
+}
+
 pub spec fn folds_none_of(stops: [Stop], marks: [Bool]) -> Bool {
   every stop in stops {
     every at in stop.start..stop.end {

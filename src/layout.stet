@@ -59,11 +59,15 @@ pub spec fn has_role(conversation: Conversation, at: Int, role: Role) -> Bool {
   0 <= at < conversation.messages.size and conversation.messages[at].content.role == role
 }
 
+pub spec fn Layout.is_for(self, conversation: Conversation) -> Bool {
+  covers(@stops, conversation.messages.size)
+    and folds_none_of(@stops, conversation.is_unanswered)
+    and @every_arc_is_a_reply(conversation)
+    and @every_reply_has_an_arc(conversation)
+}
+
 pub fn Layout.of(conversation: Conversation, should_fold: Bool) -> Layout {
-  claim covers(result.stops, conversation.messages.size)
-  claim folds_none_of(result.stops, conversation.is_unanswered)
-  claim result.every_arc_is_a_reply(conversation)
-  claim result.every_reply_has_an_arc(conversation)
+  claim result.is_for(conversation)
 
   stops = find_stops(conversation, should_fold)
   arcs = find_arcs(conversation, stops)

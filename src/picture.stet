@@ -12,7 +12,7 @@ const margin = 32
 const block_gap = 20
 
 pub fn draw(conversation: Conversation, layout: Layout) -> Text {
-  proved require layout.stops.all(stop => stop.end <= conversation.messages.size)
+  proved require layout.is_for(conversation)
 
   var blocks: List<Block> = [draw_header(conversation, layout), draw_legend()]
   if not layout.stops.is_empty() {
