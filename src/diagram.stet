@@ -5,7 +5,9 @@ import time
 import ./conversation { Conversation }
 import ./layout { Layout }
 import ./marks { caption }
-import ./placement { Band, PlacedStop, gutter, pitch, place_bands, place_stops }
+import ./placement {
+  Arc, Band, PlacedStop, arc_height, gutter, pitch, place_arcs, place_bands, place_stops,
+}
 import ./spans { Side }
 import ./typeset
 import ./wording
@@ -15,37 +17,35 @@ pub data Block { svg: Html, width: Int, height: Int }
 
 const times_height = 40
 const lane_height = 20
-const level_height = 22
 const flag_height = 24  // Room at the top for "no answer".
-
-fn arc_height(level: Int) -> Int { 16 + level * level_height }
 
 pub fn draw(conversation: Conversation, layout: Layout) -> Block {
   proved require layout.is_for(conversation)
 
   stops = place_stops(conversation, layout)
-  line_y = flag_height + room(layout, :above)
-  times_y = line_y + room(layout, :below)
+  arcs = place_arcs(conversation, layout, stops)
+  line_y = flag_height + room(arcs, :above)
+  times_y = line_y + room(arcs, :below)
   lanes_y = times_y + times_height
   lanes = dots_by_ticket(conversation, stops)
   (width, height) = (gutter + stops.size * pitch, lanes_y + lanes.size * lane_height)
   bands = place_bands(stops).map(band => draw_band(band, height))
-  arcs = List.filled_by(layout.spans.size, at => draw_arc(conversation, layout, stops, at, line_y))
+  curves = arcs.map(arc => draw_arc(arc, line_y))
   symbols = stops.map(placed => draw_stop(placed, line_y))
   svg: Html = """
     {bands}<path class='line' d='M{gutter} {line_y}H{width}'/>
-    {arcs}{symbols}{draw_times(conversation, stops, times_y)}{draw_lanes(lanes, lanes_y)}
+    {curves}{symbols}{draw_times(conversation, stops, times_y)}{draw_lanes(lanes, lanes_y)}
     """
   Block { svg, width, height }
 }
 
-fn room(layout: Layout, side: Side) -> Int {
-  var highest = 0
-  for at, level in layout.levels {
-    if layout.sides[at] == side { highest = max(highest, level) }
+fn room(arcs: [Arc], side: Side) -> Int {
+  var highest = arc_height(0)
+  for arc in arcs {
+    if arc.side == side { highest = max(highest, arc.height) }
   }
 
-  arc_height(highest) + 12
+  highest + 12
 }
 
 fn draw_stop(placed: PlacedStop, line_y: Int) -> Html {
@@ -63,25 +63,12 @@ fn draw_band(band: Band, height: Int) -> Html {
 
 // Every arc rises within half a pitch, and is flat from there. With ends that wide, a higher arc is
 // outside a lower one all the way, which isn't so for plain ellipses.
-fn draw_arc(
-  conversation: Conversation,
-  layout: Layout,
-  stops: [PlacedStop],
-  at: Size,
-  line_y: Int,
-) -> Html {
-  (left, right) = (stops[layout.spans[at].left].x, stops[layout.spans[at].right].x)
-  height = arc_height(layout.levels[at])
-  (top, sweep) = if layout.sides[at] == :above {
-    (line_y - height, 1)
-  } else {
-    (line_y + height, 0)
-  }
-
+fn draw_arc(arc: Arc, line_y: Int) -> Html {
+  Arc { left, right, side, height, role } = arc
+  (top, sweep) = if side == :above { (line_y - height, 1) } else { (line_y + height, 0) }
   bend = "A{pitch / 2} {height} 0 0 {sweep}"
   path =
     "M{left} {line_y}{bend} {left + pitch / 2} {top}H{right - pitch / 2}{bend} {right} {line_y}"
-  role = conversation.messages[layout.links[at].reply].content.role
   "<path class='arc {role.name}' d='{path}'/>\n"
 }
 

@@ -1,15 +1,21 @@
 // Gives the layout its pixels. The rules are about what a reader
 // sees, so they're claimed again here, of the very numbers that go into the SVG.
 import ./conversation { Conversation }
+import ./export { Role }
 import ./folds { Stop, are_in_order }
-import ./layout { Layout }
+import ./layout { Layout, has_role, is_within_a_fold }
 import ./marks { Mark }
+import ./replies { Link }
+import ./sides { has_no_crossings }
+import ./spans { Side }
 
 pub const pitch = 56   // The distance between two stops.
 pub const gutter = 96  // Room at the left for the names of the rows.
+const level_height = 22
 
 pub data PlacedStop { stop: Stop, x: Int, mark: Mark }
 pub data Band { left: Int, right: Int }
+pub data Arc { left: Int, right: Int, side: Side, height: Int, role: Role }
 
 // Says that these are the stops, from left to right.
 pub spec fn are_placed(placed: [PlacedStop], stops: [Stop]) -> Bool {
@@ -79,4 +85,77 @@ pub fn place_bands(stops: [PlacedStop]) -> List<Band> {
   stops
     .filter(placed => placed.mark == :unanswered)
     .map(placed => Band { left: placed.x - reach, right: placed.x + reach })
+}
+
+pub fn arc_height(level: Int) -> Int { 16 + level * level_height }
+
+// Says that the arc runs between the stops of a reply and its parent.
+pub spec fn Arc.joins(self, link: Link, stops: [PlacedStop]) -> Bool {
+  @left < @right
+    and stands_at(min(link.parent, link.reply), @left, stops)
+    and stands_at(max(link.parent, link.reply), @right, stops)
+}
+
+pub spec fn stands_at(message: Int, x: Int, stops: [PlacedStop]) -> Bool {
+  any placed in stops { placed.x == x and placed.stop.holds(message) }
+}
+
+// Says that no two arcs would cross if they were on these sides.
+pub spec fn are_untangled(arcs: [Arc], sides: [Side]) -> Bool {
+  sides.size == arcs.size and every i, a in arcs {
+    every j, b in arcs {
+      if a.left < b.left < a.right < b.right { sides[i] != sides[j] }
+    }
+  }
+}
+
+pub fn place_arcs(conversation: Conversation, layout: Layout, stops: [PlacedStop]) -> List<Arc> {
+  proved require layout.is_for(conversation) and are_placed(stops, layout.stops)
+
+  // Each arc is a reply, and has the role of whoever replied.
+  claim every arc in result {
+    any link in conversation.links {
+      arc.joins(link, stops) and has_role(conversation, link.reply, arc.role)
+    }
+  }
+
+  // Each reply outside a fold has an arc, and an agent's reply has an agent's arc.
+  claim every link in conversation.links {
+    is_within_a_fold(link, layout.stops) or any arc in result {
+      arc.joins(link, stops)
+        and if has_role(conversation, link.reply, :agent) { arc.role == :agent }
+    }
+  }
+
+  claim every split: List<Side> {
+    if are_untangled(result, split) { are_untangled(result, result.map(arc => arc.side)) }
+  }
+
+  claim (layout.crossings == 0) == are_untangled(result, result.map(arc => arc.side))
+
+  // No two arcs have the same ends, and an arc is higher than those that it encloses on its side.
+  claim every i, outer in result {
+    outer.height > 0 and every j, inner in result {
+      if i != j and outer.left <= inner.left and inner.right <= outer.right {
+        (outer.left < inner.left or inner.right < outer.right)
+          and (outer.side != inner.side or outer.height > inner.height)
+      }
+    }
+  }
+
+  arcs = List.filled_by(layout.spans.size, at => Arc {
+    left: stops[layout.spans[at].left].x,
+    right: stops[layout.spans[at].right].x,
+    side: layout.sides[at],
+    height: arc_height(layout.levels[at]),
+    role: conversation.messages[layout.links[at].reply].content.role,
+  })
+
+  prove every at, arc in arcs { arc.joins(layout.links[at], stops) }
+  prove arcs.map(arc => arc.side) == layout.sides
+  prove every split: List<Side> {
+    are_untangled(arcs, split) == has_no_crossings(layout.spans, split)
+  }
+
+  arcs
 }
