@@ -1,3 +1,5 @@
+import ./export { Role }
+import ./reading { Reading, Sample }
 import ./samples { row }
 
 test "a merged message has a dot in each of its tickets, and each day is named once" {
@@ -15,4 +17,76 @@ test "a merged message has a dot in each of its tickets, and each day is named o
   svg = draw(conversation, layout).svg.into_text()
   expect svg.count("class='dot'") == 3
   expect svg.count(">1 Jan<") == 1 and svg.count(">2 Jan<") == 1 and svg.contains(">00:02<")
+}
+
+test "from left to right, the line has each message once, in time order" (sample: Sample) {
+  Reading { story, page, stops } = sample.read()
+  numbers = stops.flat_map(stop => stop.numbers)
+  expect numbers.sorted() == List.filled_by(story.sent.size, number => number)
+  expect numbers.map(number => story.sent[number].content.time).is_sorted()
+
+  var passed = 0
+  for at, stop in stops {
+    (left, right, y) = page.with_class("line")[0].level_line()
+    expect left < stop.x < right and stop.y == y
+    if at > 0 {
+      expect stop.x - stops[at - 1].x == stops[1].x - stops[0].x
+        and stop.x - stops[at - 1].x > 2 * mark_reach
+    }
+
+    expect stop.caption
+      == if stop.numbers.size > 1 { "+{stop.numbers.size}" } else { "{passed + 1}" }
+    passed += stop.numbers.size
+  }
+}
+
+// No mark reaches farther from its center.
+const mark_reach = 21
+
+table label_of(role: Role) -> Str {
+  :customer => "Customer"
+  :agent    => "Agent"
+  :note     => "Internal note"
+  :auto     => "Automatic"
+}
+
+test "what the legend says of each stop's mark is true" (sample: Sample) {
+  Reading { story, stops, .. } = sample.read()
+  for stop in stops {
+    for number in stop.numbers {
+      if story.is_unanswered(number) {
+        expect stop.label == "Never answered" and stop.numbers.size == 1
+      } else if stop.numbers.size > 1 {
+        expect stop.label == "Folded routine" and sample.should_fold
+      } else {
+        expect stop.label == label_of(story.sent[number].content.role)
+      }
+    }
+  }
+}
+
+test "a band that says no answer is behind each unanswered message, and nothing else" (
+  sample: Sample,
+) {
+  Reading { story, page, stops } = sample.read()
+  forgotten = stops.filter(stop => stop.numbers.any(number => story.is_unanswered(number)))
+  bands = page.with_class("band").sorted_by(band => band.x())
+  flags = page.with_class("flag").sorted_by(flag => flag.x())
+  expect bands.size == forgotten.size and flags.size == forgotten.size
+
+  // A band is opaque, so it has to be painted before all that it shares a column with.
+  in_front = ["line", "arc", "stop", "date", "clock", "lane", "dot"].flat_map(
+    class => page.with_class(class)
+  )
+  for at, stop in forgotten {
+    (band, flag) = (bands[at], flags[at])
+    expect band.covers(stop.x - mark_reach, stop.y - mark_reach)
+    expect band.covers(stop.x + mark_reach, stop.y + mark_reach)
+    expect stops.count(
+      other => band.covers(other.x - mark_reach, other.y)
+        or band.covers(other.x + mark_reach, other.y)
+    ) == 1
+    expect flag.text == "no answer" and flag.x() == stop.x and band.covers(flag.x(), flag.y())
+    expect band.order < flag.order and in_front.all(element => band.order < element.order)
+  }
 }

@@ -1,0 +1,65 @@
+// Looks at a story's picture as an agent would, with only the SVG to go by.
+import ./conversation { Conversation }
+import ./layout { Layout }
+import ./picture
+import ./stories { Scene, Story, number_of }
+import ./viewer { Element, Page }
+
+pub data Sample { scenes: FewScenes, seed: u64, should_fold: Bool }
+type FewScenes = List<Scene> where it.size <= 30
+
+// `stops` go from left to right.
+pub data Reading { story: Story, page: Page, stops: List<SeenStop> }
+
+// `label` is what the legend calls its mark. `row` is its row in the list under the diagram, which
+// tells the `numbers` that its messages have in the story.
+pub data SeenStop { x: Int, y: Int, label: Text, caption: Text, row: Page, numbers: List<Int> }
+
+pub fn Sample.read(self) -> Reading {
+  story = Story.of(@scenes, @seed)
+  conversation = Conversation.of(story.rows)
+  page = Page.of(picture.draw(conversation, Layout.of(conversation, @should_fold)))
+  legend = read_legend(page)
+  groups = page.with_class("stop").sorted_by(group => group.x())
+  rows = page.with_class("row").sorted_by(row => row.y()).map(row => page.inside(row))
+  expect rows.size == groups.size
+
+  var stops = List<SeenStop>()
+  for at, group in groups {
+    (look, caption) = read_mark(page.inside(group))
+    expect read_mark(rows[at]) == (look, caption)
+    stops.push(SeenStop {
+      x: group.x(),
+      y: group.y(),
+      label: legend[look],
+      caption,
+      row: rows[at],
+      numbers: rows[at].named("title")[0].text.lines().map(line => number_in(line)),
+    })
+  }
+
+  Reading { story, page, stops }
+}
+
+// Returns how the first mark looks, which is its classes and shapes, and what's written on it.
+fn read_mark(group: Page) -> (Text, Text) {
+  mark = group.with_class("mark")[0]
+  parts = group.inside(mark)
+  shapes =
+    parts.elements.filter(part => part.name != "text").map(part => "{part.name} {part.attributes}")
+  ("{mark.attributes} {shapes}", parts.named("text")[0].text)
+}
+
+// Returns the label of each look. The legend's marks are the topmost, and each has its label next.
+fn read_legend(page: Page) -> Map<Text, Text> {
+  marks = page.with_class("mark").sorted_by(mark => mark.y())
+  Map.of(
+    marks.filter(mark => mark.y() == marks[0].y()),
+    mark => (read_mark(page.inside(page.elements[mark.order - 1])).0, page.elements[mark.end].text),
+  )
+}
+
+// Reads a tooltip's line, such as "Ann (m3): Text 3".
+fn number_in(line: Str) -> Int {
+  number_of(line.cut(')').0.cut('(').1 else panic("the line has an id"))
+}
