@@ -1,5 +1,5 @@
 import ./export { Role }
-import ./reading { Reading, Sample }
+import ./reading { Reading, Sample, SeenArc }
 import ./samples { row }
 
 test "a merged message has a dot in each of its tickets, and each day is named once" {
@@ -25,9 +25,10 @@ test "from left to right, the line has each message once, in time order" (sample
   expect numbers.sorted() == List.filled_by(story.sent.size, number => number)
   expect numbers.map(number => story.sent[number].content.time).is_sorted()
 
+  if stops.is_empty() { return }
+  (left, right, y) = page.with_class("line")[0].level_line()
   var passed = 0
   for at, stop in stops {
-    (left, right, y) = page.with_class("line")[0].level_line()
     expect left < stop.x < right and stop.y == y
     if at > 0 {
       expect stop.x - stops[at - 1].x == stops[1].x - stops[0].x
@@ -88,5 +89,80 @@ test "a band that says no answer is behind each unanswered message, and nothing 
     ) == 1
     expect flag.text == "no answer" and flag.x() == stop.x and band.covers(flag.x(), flag.y())
     expect band.order < flag.order and in_front.all(element => band.order < element.order)
+  }
+}
+
+test "each reply outside a fold has one arc, in the color of whoever replied" (sample: Sample) {
+  seen = sample.read()
+  var x_of = Map<Int, Int>(), repliers = Map<(Int, Int), List<Role>>()
+  for stop in seen.stops {
+    for number in stop.numbers { x_of[number] = stop.x }
+  }
+
+  for number, reply in seen.story.sent {
+    for parent in reply.parents {
+      (from, to) = (x_of[parent], x_of[number])
+      if from != to {
+        repliers.get_or_insert((min(from, to), max(from, to)), []).push(reply.content.role)
+      }
+    }
+  }
+
+  arcs = seen.arcs()
+  expect arcs.map(arc => (arc.left, arc.right)).sorted() == repliers.keys().sorted()
+  for arc in arcs {
+    roles = repliers[(arc.left, arc.right)]
+    expect roles.has(arc.role) and (arc.role == :agent) == roles.has(:agent)
+    expect arc.y == seen.stops[0].y
+  }
+}
+
+test "an arc passes outside the marks and the arcs that it encloses" (sample: Sample) {
+  arcs = sample.read().arcs()
+  for outer in arcs {
+    expect outer.rise.abs() > mark_reach
+    for inner in arcs.filter(other => other != outer and other.rise.sign() == outer.rise.sign()) {
+      if outer.left <= inner.left and inner.right <= outer.right {
+        expect outer.rise.abs() >= inner.rise.abs() + visible_gap and outer.bend <= inner.bend
+      }
+
+      if outer.could_cross(inner) { expect (outer.rise - inner.rise).abs() >= visible_gap }
+    }
+  }
+}
+
+// Two strokes that are any closer run together.
+const visible_gap = 5
+
+// Puts an arc on one side, all that it could cross on the other, and so on, until two clash.
+fn can_be_untangled(arcs: [SeenArc]) -> Bool {
+  var is_above = Map<Int, Bool>()
+  for first in 0..arcs.size {
+    if is_above.has(first) { continue }
+    is_above[first] = true
+    var waiting: List<Int> = [first]
+    while waiting.pop() is some(at) {
+      for other, arc in arcs {
+        if not arc.could_cross(arcs[at]) { continue }
+        if is_above.get(other) == is_above[at] { return false }
+        if not is_above.has(other) { waiting.push(other) }
+        is_above[other] = not is_above[at]
+      }
+    }
+  }
+
+  true
+}
+
+test "arcs cross only if they must, and leave their usual side only if they could" (
+  sample: Sample,
+) {
+  seen = sample.read()
+  arcs = seen.arcs()
+  expect (seen.crossings() == 0) == can_be_untangled(arcs)
+  for arc in arcs {
+    if not arcs.any(other => arc.could_cross(other)) {
+      expect (arc.rise > 0) == (arc.role == :agent)
+    }
   }
 }

@@ -1,4 +1,5 @@
 import ./export { Row }
+import ./reading { Reading, Sample }
 import ./samples { row }
 import ./stories { Scene, Story }
 
@@ -61,32 +62,13 @@ test "each stop and arc is drawn once, and each unanswered message is flagged" (
     == conversation.is_unanswered.count(is_unanswered => is_unanswered)
 }
 
-// An arc as it's drawn. `rise` is negative below the line.
-data Drawn { left: Int, right: Int, rise: Int }
-
-// Reads a path such as "M28 74A28 38 0 0 1 56 36H56A28 38 0 0 1 84 74".
-fn read_arc(line: Str) -> Drawn {
-  path = line.split('\'').get(3) else panic("an arc has a path")
-  numbers = path
-    .replace("M", "")
-    .replace("A", " ")
-    .replace("H", " ")
-    .words()
-    .map(word => word.to_int() else panic("it has only numbers"))
-  Drawn { left: numbers[0], right: numbers[15], rise: numbers[1] - numbers[8] }
-}
-
-test "the drawn arcs nest by height, and cross as often as the summary says" (scenes: List<Scene>) {
-  svg = svg_of(Story.of(scenes).rows)
-  arcs =
-    svg.lines().filter(line => line.starts_with("<path class='arc ")).map(line => read_arc(line))
-  var crossings = 0
-  for a in arcs {
-    for b in arcs.filter(other => other != a and other.rise.sign() == a.rise.sign()) {
-      if a.left < b.left < a.right < b.right { crossings += 1 }
-      if a.left <= b.left and b.right <= a.right { expect a.rise.abs() > b.rise.abs() }
-    }
-  }
-
-  expect svg.contains(", {crossings} crossing")
+test "the summary counts what happened and what's drawn" (sample: Sample) {
+  seen = sample.read()
+  Reading { story, page, stops } = seen
+  summary = page.elements[page.with_class("title")[0].end].text
+  counts = summary.replace(",", "").words().filter_map(word => word.to_int())
+  unanswered = stops.flat_map(stop => stop.numbers).count(number => story.is_unanswered(number))
+  folded = stops.filter(stop => stop.numbers.size > 1).sum(stop => stop.numbers.size)
+  expect counts
+    == [story.sent.size, unanswered, story.rows.size - story.sent.size, folded, seen.crossings()]
 }

@@ -1,12 +1,12 @@
 // Looks at a story's picture as an agent would, with only the SVG to go by.
 import ./conversation { Conversation }
+import ./export { Role }
 import ./layout { Layout }
 import ./picture
 import ./stories { Scene, Story, number_of }
-import ./viewer { Element, Page }
+import ./viewer { Element, Page, read_numbers }
 
-pub data Sample { scenes: FewScenes, seed: u64, should_fold: Bool }
-type FewScenes = List<Scene> where it.size <= 30
+pub data Sample { scenes: List<Scene>, seed: u64, should_fold: Bool }
 
 // `stops` go from left to right.
 pub data Reading { story: Story, page: Page, stops: List<SeenStop> }
@@ -62,4 +62,42 @@ fn read_legend(page: Page) -> Map<Text, Text> {
 // Reads a tooltip's line, such as "Ann (m3): Text 3".
 fn number_in(line: Str) -> Int {
   number_of(line.cut(')').0.cut('(').1 else panic("the line has an id"))
+}
+
+// An arc's ends are at the height `y`. It takes `bend` pixels to rise, and `rise` is negative if it
+// hangs below.
+pub data SeenArc { left: Int, right: Int, y: Int, rise: Int, bend: Int, role: Role }
+
+pub fn Reading.arcs(self) -> List<SeenArc> { @page.with_class("arc").map(path => read_arc(path)) }
+
+// Reads a path such as "M28 74A28 38 0 0 1 56 36H56A28 38 0 0 1 84 74", and checks that it's a
+// quarter of an ellipse that bulges outward, a flat top, and that quarter's mirror image.
+fn read_arc(path: Element) -> SeenArc {
+  [start, rising, falling] = path.attributes["d"].trim_prefix("M").split('A').list() else {
+    panic("an arc has two bends")
+  }
+
+  [left, y] = read_numbers(start) else { panic("an arc starts at a point") }
+  [bend, _, _, _, _, _, top] = read_numbers(rising.cut('H').0) else {
+    panic("a bend has seven numbers")
+  }
+
+  (right, rise) = (read_numbers(falling)[5], y - top)
+  quarter = "{bend} {rise.abs()} 0 0 {if rise > 0 { 1 } else { 0 }}"
+  expect rising == "{quarter} {left + bend} {top}H{right - bend}"
+  expect falling == "{quarter} {right} {y}"
+  expect 0 < 2 * bend <= right - left
+
+  role =
+    Role.from_name(path.attributes["class"].trim_prefix("arc ")) else panic("an arc has a role")
+  SeenArc { left: path.x() + left, right: path.x() + right, y: path.y() + y, rise, bend, role }
+}
+
+pub fn SeenArc.could_cross(self, other: SeenArc) -> Bool {
+  @left < other.left < @right < other.right or other.left < @left < other.right < @right
+}
+
+pub fn Reading.crossings(self) -> Int {
+  arcs = @arcs()
+  arcs.sum(a => arcs.count(b => a.could_cross(b) and a.rise.sign() == b.rise.sign())) / 2
 }
