@@ -166,3 +166,35 @@ test "arcs cross only if they must, and leave their usual side only if they coul
     }
   }
 }
+
+test "under each stop is its time, and its date if that's new" (sample: Sample) {
+  Reading { story, page, stops } = sample.read()
+  var clocks = List<(Int, Text)>(), dates = List<(Int, Text)>(), last_date: time.Date? = none
+  for stop in stops {
+    sent = story.sent[stop.numbers[0]].content.time
+    clocks.push((stop.x, time.format(sent)[11..16]))
+    if last_date != time.date(sent) { dates.push((stop.x, wording.day(sent))) }
+    last_date = time.date(sent)
+  }
+
+  expect page.with_class("clock").map(label => (label.x(), label.text)) == clocks
+  expect page.with_class("date").map(label => (label.x(), label.text)) == dates
+}
+
+test "a ticket's lane has a dot under each of its messages, and no other" (sample: Sample) {
+  Reading { story, page, stops } = sample.read()
+  tickets = Set.of(story.rows.map(each_row => each_row.ticket))
+  lanes = page.with_class("lane").map(lane => lane.level_line())
+  expect lanes.size == tickets.size
+  for ticket in tickets {
+    name = page.elements.first_where(element => element.text == "Ticket {ticket}")
+      else panic("each ticket is named")
+    dots = page.with_class("dot").filter(dot => (dot.y() - name.y()).abs() <= 5)
+    xs = dots.map(dot => dot.x())
+    expect lanes.has((xs[0], xs[xs.size - 1], dots[0].y()))
+    expect xs.size == stops.count(stop => xs.has(stop.x))
+    for stop in stops {
+      expect stop.numbers.all(number => story.sent[number].tickets.has(ticket) == xs.has(stop.x))
+    }
+  }
+}

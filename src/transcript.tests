@@ -1,5 +1,6 @@
 import ./export { Row }
 import ./folds { find_stops }
+import ./reading { Reading, Sample }
 import ./samples { rally, row }
 
 fn transcript_of(rows: [Row]) -> Text {
@@ -30,4 +31,45 @@ test "a long message is cut short unless it's unanswered" {
 test "a fold names its messages" {
   expect transcript_of(rally(8))
     .contains(">Messages 2 to 7: routine back-and-forth until 1 Jan, 00:06.<")
+}
+
+test "a stop's row says when, who and where, and pointing at it shows every word" (sample: Sample) {
+  Reading { story, stops, .. } = sample.read()
+  for stop in stops {
+    held = stop.numbers.map(number => story.sent[number])
+    [_, when, who, place, ..] = stop.row.named("text").sorted_by(cell => cell.x()) else {
+      panic("a row has its cells")
+    }
+
+    expect when.text == time.format(held[0].content.time)[..16].replace("T", " ")
+    expect who.text == Set.of(held.map(sent => sent.content.sender)).keys().join(", ")
+    places = Set.of(place.text.split_text(" · ").map(name => "{name}"))
+    for at, line in stop.row.named("title")[0].text.lines() {
+      expect places == Set.of(held[at].tickets.keys() + [held[at].channel])
+      expect line.starts_with(held[at].content.sender)
+        and line.ends_with("): {held[at].content.text}")
+    }
+  }
+}
+
+test "an unanswered message's row has all its words, and all that it got instead" (sample: Sample) {
+  Reading { story, stops, .. } = sample.read()
+  for stop in stops.filter(stop => stop.numbers.size == 1) {
+    number = stop.numbers[0]
+    text = story.sent[number].content.text
+    words = stop.row.with_class("words").map(line => line.text)
+    remark = stop.row.with_class("remark").map(line => line.text).join(" ")
+    if story.is_unanswered(number) {
+      roles = story.sent.filter(reply => reply.parents.has(number)).map(reply => reply.content.role)
+      expect words.join(" ") == text and remark.starts_with("Never answered.")
+      expect remark.contains("own follow-up") == roles.has(:customer)
+      expect remark.contains("dated before it") == roles.has(:agent)
+      expect remark.contains("internal note") == roles.has(:note)
+      expect remark.contains("automatic reply") == roles.has(:auto)
+    } else {
+      expect words.size == 1 and remark.is_empty()
+      expect words[0] == text
+        or (words[0].strip_suffix("…") is some(start) and text.starts_with(start))
+    }
+  }
 }

@@ -1,6 +1,6 @@
 // Reads an SVG file back for the other tests, with each element at its place on the page.
 
-// `text` is what follows its opening tag, and `origin` is where the transforms have moved it. It's
+// `text` leaves out its children's, and `origin` is where the transforms have moved it. It's
 // painted `order`th, and the elements after that and before `end` are inside it.
 pub data Element {
   name: Text,
@@ -16,10 +16,12 @@ pub data Page { elements: List<Element> }
 pub fn Page.of(svg: Str) -> Page {
   var elements = List<Element>(), open = List<Int>()
   for piece in svg.split('<').list()[1..] {
-    (tag, some(text)) = piece.cut('>') else panic("a tag is closed")
+    (tag, some(escaped)) = piece.cut('>') else panic("a tag is closed")
+    text = escaped.replace("&#39;", "'")
     if tag.starts_with("/") {
       closed = open.pop() else panic("the tags balance")
       elements[closed].end = elements.size
+      if open.last() is some(parent) { elements[parent].text.add(text) }
       continue
     }
 
@@ -30,7 +32,7 @@ pub fn Page.of(svg: Str) -> Page {
     elements.push(Element {
       name: tag.cut(' ').0,
       attributes,
-      text: text.replace("&#39;", "'"),
+      text,
       origin: (x + dx, y + dy),
       order,
       end: order + 1,
