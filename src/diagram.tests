@@ -1,5 +1,5 @@
 import ./export { Role }
-import ./reading { Reading, Sample, SeenArc }
+import ./reading { Reading, Sample, SeenArc, mark_reach }
 import ./samples { row }
 
 test "a merged message has a dot in each of its tickets, and each day is named once" {
@@ -40,9 +40,6 @@ test "from left to right, the line has each message once, in time order" (sample
     passed += stop.numbers.size
   }
 }
-
-// No mark reaches farther from its center.
-const mark_reach = 21
 
 table label_of(role: Role) -> Str {
   :customer => "Customer"

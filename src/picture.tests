@@ -1,7 +1,9 @@
-import ./export { Row }
-import ./reading { Reading, Sample }
+import codec
+import ./export { Role, Row }
+import ./reading { Reading, Sample, mark_reach }
 import ./samples { row }
 import ./stories { Scene, Story }
+import ./viewer { Element, Page }
 
 fn svg_of(rows: [Row]) -> Text {
   conversation = Conversation.of(rows)
@@ -71,4 +73,77 @@ test "the summary counts what happened and what's drawn" (sample: Sample) {
   folded = stops.filter(stop => stop.numbers.size > 1).sum(stop => stop.numbers.size)
   expect counts
     == [story.sent.size, unanswered, story.rows.size - story.sent.size, folded, seen.crossings()]
+}
+
+test "all of the picture is on the page" (sample: Sample) {
+  page = sample.read().page
+  svg = page.elements[0]
+  (width, height) = (svg.number("width"), svg.number("height"))
+  paper = page.with_class("paper")[0]
+  expect svg.attributes["viewBox"] == "0 0 {width} {height}"
+  expect paper.covers(0, 0) and paper.covers(width, height)
+  expect page.elements[..paper.order].map(element => element.name) == ["svg", "style"]
+  for element in page.elements {
+    expect 0 <= element.x() <= width - element.number("width")
+    expect 0 <= element.y() <= height - element.number("height")
+  }
+}
+
+test "from the top down, no part of the picture runs into the next" (sample: Sample) {
+  seen = sample.read()
+  page = seen.page
+  if seen.stops.is_empty() { return }
+  line_y = seen.stops[0].y
+  var parts: List<List<Int>> = [
+    extent_of(page.with_class("title")),
+    extent_of(page.elements.filter(element => element.text.contains(" unanswered, "))),
+    extent_of(page.elements.filter(element => element.text == "Never answered")),
+    extent_of(page.with_class("flag")),
+    seen.arcs().map(arc => arc.y - arc.rise) + [line_y - mark_reach, line_y + mark_reach],
+    extent_of(page.with_class("date")),
+    extent_of(page.with_class("clock")),
+    page.with_class("dot").map(dot => dot.y()),
+  ]
+  for stop in seen.stops {
+    stripe = stop.row.with_class("stripe")[0]
+    parts.push([stripe.y()])
+    for line in stop.row.with_class("words") + stop.row.with_class("remark") {
+      parts.push(extent_of([line]))
+    }
+
+    parts.push([stripe.y() + stripe.number("height")])
+  }
+
+  expect parts.flat_map(ys => ys.sorted()).is_sorted()
+}
+
+// Returns the y of the top and of the baseline of each text.
+fn extent_of(texts: [Element]) -> List<Int> { texts.flat_map(text => [text.y() - 10, text.y()]) }
+
+test "an arc has the color of its role's mark, and no other role has that color" {
+  page = Page.of(svg_of([]))
+  var colors = Set<Text>()
+  for role in Role.all {
+    mark = page.rule(".mark.{role.name}")
+    color = mark.get("stroke") else mark["fill"]
+    expect page.rule(".arc.{role.name}").get("stroke") == color
+    colors.add(color)
+  }
+
+  expect colors.size == Role.all.size
+  expect page.rule(".arc").get("fill") == "none"
+}
+
+// Takes a color such as "#d92d20".
+fn is_reddish(color: Str) -> Bool {
+  some([red, green, blue]) = codec.from_hex(color[1..]) else return false
+  Int(red) - max(green, blue) > max(10, (Int(green) - blue).abs())
+}
+
+test "an unanswered message is red, and no other mark is" {
+  page = Page.of(svg_of([]))
+  expect is_reddish(page.rule(each(".band", ".flag", ".row.unanswered .stripe"))["fill"])
+  for mark in Mark.all {
+    expect is_reddish(page.rule(".mark.{mark.name}")["fill"]) == (mark == :unanswered)
+  }
 }

@@ -6,6 +6,9 @@ import ./picture
 import ./stories { Scene, Story, number_of }
 import ./viewer { Element, Page, read_numbers }
 
+// No mark reaches farther from its center.
+pub const mark_reach = 21
+
 pub data Sample { scenes: List<Scene>, seed: u64, should_fold: Bool }
 
 // `stops` go from left to right.

@@ -73,3 +73,10 @@ test "an unanswered message's row has all its words, and all that it got instead
     }
   }
 }
+
+test "only an unanswered message's row is highlighted" (sample: Sample) {
+  Reading { story, page, stops } = sample.read()
+  for at, group in page.with_class("row") {
+    expect group.has_class("unanswered") == story.is_unanswered(stops[at].numbers[0])
+  }
+}

@@ -78,6 +78,20 @@ pub fn Page.inside(self, outer: Element) -> Page {
   Page { elements: @elements[outer.order + 1 - first..outer.end - first] }
 }
 
+// Returns what the style sheet's rule for exactly this selector sets, or nothing if there's none.
+pub fn Page.rule(self, selector: Str) -> Map<Text, Text> {
+  var settings = Map<Text, Text>()
+  for line in @named("style")[0].text.lines() {
+    body = line.strip_prefix("{selector} \{") else continue
+    for setting in body.trim_suffix("}").split(';') {
+      (name, some(value)) = setting.cut(':') else panic("a setting has a value")
+      settings[name.trim()] = value.trim()
+    }
+  }
+
+  settings
+}
+
 pub fn Element.has_class(self, class: Str) -> Bool {
   @attributes.get("class") is some(classes) and classes.words().has(class)
 }
