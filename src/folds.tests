@@ -1,4 +1,5 @@
 import ./export { Row }
+import ./reading { Reading, Sample }
 import ./samples { rally, row }
 import ./stories { Scene, Story }
 
@@ -53,4 +54,39 @@ test "a fold holds no note and nothing unanswered" (scenes: List<Scene>) {
     expect not conversation.is_unanswered[stop.start..stop.end].has(true)
     expect conversation.messages[stop.start..stop.end].all(message => message.content.role != :note)
   }
+}
+
+// This follows NOTES.md. `order` has the story's numbers, as they stand on the line.
+fn may_be_folded(story: Story, order: [Int], at: Int) -> Bool {
+  if at == 0 or at == order.size - 1 { return false }
+  (before, message) = (story.sent[order[at - 1]], story.sent[order[at]])
+  var replies = List<(Int, Int)>()
+  for other, number in order {
+    if message.parents.has(number) { replies.push((other, at)) }
+    if story.sent[number].parents.has(order[at]) { replies.push((at, other)) }
+  }
+
+  before.tickets == message.tickets
+    and before.channel == message.channel
+    and not replies.is_empty()
+    and replies.all(((parent, reply)) => {
+      parent < reply <= parent + 3
+        and order[parent..reply + 1].all(number => is_ordinary(story, number))
+    })
+}
+
+fn is_ordinary(story: Story, number: Int) -> Bool {
+  story.sent[number].content.role != :note and not story.is_unanswered(number)
+}
+
+test "the folds are the runs of three or more routine messages" (scenes: List<Scene>, seed: u64) {
+  Reading { story, stops, .. } = Sample { scenes, seed, should_fold: true }.read()
+  order = stops.flat_map(stop => stop.numbers)
+  verdicts = List.filled_by(order.size, at => may_be_folded(story, order, at))
+  var expected = List<Int>()
+  for run in verdicts.chunks_by(verdict => verdict) {
+    if run[0] and run.size >= 3 { expected.push(run.size) } else { expected.grow_by(run.size, 1) }
+  }
+
+  expect stops.map(stop => Int(stop.numbers.size)) == expected
 }
