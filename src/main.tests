@@ -1,5 +1,8 @@
 // These tests run the real main on a simulated machine.
 import server/scenarios { CommandResult, read_file, run_command }
+import ./reading { Sample }
+import ./stories { Story, number_of }
+import ./viewer { Page }
 
 const small_export = """
   id,time,sender,role,reply_to,text
@@ -85,5 +88,34 @@ test "a reply to a missing or later message gets a warning, and answers nothing"
     }
 
     expect not run_command("", input: input.replace("gone", "\u{1b}[2J")).stderr.contains("\u{1b}")
+  })
+}
+
+fn expected_warnings(story: Story) -> List<Text> {
+  var lines = List<Text>()
+  for row in story.rows {
+    for id in row.replies_to {
+      start = "arcs: warning: line {row.line}: it replies to \"{id}\", which"
+      match story.sent.get(number_of(id)) {
+        none => lines.push("{start} isn't in the export")
+        some(parent) => if parent.content.time > row.content.time {
+          lines.push("{start} has a later time")
+        }
+      }
+    }
+  }
+
+  lines
+}
+
+test "a story's export gives its picture, and a warning for each bad reply" (sample: Sample)
+    with scenarios {
+  seen = sample.read()
+  with_tool(() => {
+    printed =
+      run_command(if sample.should_fold { "" } else { "--no-fold" }, input: seen.story.export())
+    expect printed.exit_code == 0 and Page.of(printed.stdout) == seen.page
+    expect printed.stderr.lines().map(line => "{line}")
+      == expected_warnings(seen.story) + ["arcs: {seen.summary()}"]
   })
 }

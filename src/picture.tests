@@ -66,9 +66,8 @@ test "each stop and arc is drawn once, and each unanswered message is flagged" (
 
 test "the summary counts what happened and what's drawn" (sample: Sample) {
   seen = sample.read()
-  Reading { story, page, stops } = seen
-  summary = page.elements[page.with_class("title")[0].end].text
-  counts = summary.replace(",", "").words().filter_map(word => word.to_int())
+  Reading { story, stops, .. } = seen
+  counts = seen.summary().replace(",", "").words().filter_map(word => word.to_int())
   unanswered = stops.flat_map(stop => stop.numbers).count(number => story.is_unanswered(number))
   folded = stops.filter(stop => stop.numbers.size > 1).sum(stop => stop.numbers.size)
   expect counts

@@ -67,6 +67,8 @@ fn number_in(line: Str) -> Int {
   number_of(line.cut(')').0.cut('(').1 else panic("the line has an id"))
 }
 
+pub fn Reading.summary(self) -> Text { @page.elements[@page.with_class("title")[0].end].text }
+
 // An arc's ends are at the height `y`. It takes `bend` pixels to rise, and `rise` is negative if it
 // hangs below.
 pub data SeenArc { left: Int, right: Int, y: Int, rise: Int, bend: Int, role: Role }

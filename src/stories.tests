@@ -1,6 +1,8 @@
 // Generates conversations for the other tests. A story has both an export and what really happened,
 // so that a test can tell what's right without asking the program.
+import csv
 import random
+import time
 import ./export { Content, Role, Row }
 
 // Random steps are seldom routine, so a story also has exchanges, in which the customer and an
@@ -115,6 +117,33 @@ fn copies_of(original: Row, kind: CopyKind, new_id: Str) -> List<Row> {
     :same_id => [original, Row { ..original, ticket: "T3" }]
     :new_id => [original, Row { ..original, ticket: "T3", id: new_id, replies_to: [] }]
   }
+}
+
+// Every other row has its time in another zone, as a merged ticket's may.
+pub fn Story.export(self) -> Text {
+  var out = csv.Writer.for_programs(',')
+  out.write_row(["id", "ticket", "channel", "time", "sender", "role", "reply_to", "text"])
+  for row in @rows {
+    content = row.content
+    sent = if row.line % 2 == 0 {
+      time.format(content.time)
+    } else {
+      time.format(content.time - 5h).replace("Z", "-05:00")
+    }
+
+    out.write_row([
+      row.id,
+      row.ticket,
+      row.channel,
+      sent,
+      content.sender,
+      content.role.name,
+      row.replies_to.join(";"),
+      content.text,
+    ])
+  }
+
+  out.take_text()
 }
 
 pub fn number_of(id: Str) -> Int {
