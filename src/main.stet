@@ -47,7 +47,15 @@ fn refuse_overwriting_export(options: Options) {
   }
 }
 
+// The picture is the only file that's written, and a refused export leaves the old one alone.
+claim never uses files except [files.read, io.save_or_print]
+claim before io.save_or_print(_, _) { export.parse returned _ and Conversation.of returned _ }
+
 fn run(options: Options) {
+  claim before io.save_or_print(_, _) {
+    options.file is none or options.out is none or io.is_same_file returned false
+  }
+
   refuse_overwriting_export(options)
   text = read_export(options.file)
   conversation = Conversation.of(export.parse(text)) catch e {

@@ -1,5 +1,5 @@
 // These tests run the real main on a simulated machine.
-import server/scenarios { CommandResult, read_file, run_command }
+import server/scenarios { CommandResult, read_file, run_command, write_file }
 import ./reading { Sample }
 import ./stories { Story, number_of }
 import ./viewer { Page }
@@ -48,6 +48,15 @@ test "the export is never overwritten, and a bad export saves nothing" with scen
     expect read_file("in.csv") == small_export
     expect run_command("-o out.svg", input: "id").exit_code == 1
     expect read_file("out.svg") is none
+  })
+}
+
+test "a refused export leaves the old picture alone" with scenarios {
+  refused = small_export.replace("m3,", each("m1,", "m1;2,", "\""))
+  with_tool(() => {
+    write_file("out.svg", "the old picture")
+    expect run_command("-o out.svg", input: refused).exit_code == 1
+    expect read_file("out.svg") == "the old picture"
   })
 }
 

@@ -30,6 +30,12 @@ mv out printed.svg
 expect_exit 0 "$PROGRAM" in.csv -o saved.svg
 cmp printed.svg saved.svg
 
+cp in.csv before.csv
+ln -s in.csv link.svg
+expect_exit 2 "$PROGRAM" in.csv -o link.svg
+expect_text err 'would overwrite the export'
+cmp before.csv in.csv
+
 expect_exit 2 "$PROGRAM" missing
 expect_text err 'no such file or folder'
 
