@@ -1,6 +1,7 @@
 import ./export { Role }
 import ./reading { Reading, Sample, SeenArc, mark_reach }
-import ./samples { row }
+import ./samples { rally, row }
+import ./viewer { Page }
 
 test "a merged message has a dot in each of its tickets, and each day is named once" {
   conversation = Conversation.of([
@@ -17,6 +18,15 @@ test "a merged message has a dot in each of its tickets, and each day is named o
   svg = draw(conversation, layout).svg.into_text()
   expect svg.count("class='dot'") == 3
   expect svg.count(">1 Jan<") == 1 and svg.count(">2 Jan<") == 1 and svg.contains(">00:02<")
+}
+
+test "the marks are painted over the line and the arcs, so that their numbers can be read" {
+  conversation = Conversation.of(rally(3))
+  page = Page.of(draw(conversation, Layout.of(conversation, true)).svg.into_text())
+  first_mark = page.with_class("mark")[0]
+  expect (page.with_class("line") + page.with_class("arc")).all(
+    path => path.order < first_mark.order
+  )
 }
 
 test "from left to right, the line has each message once, in time order" (sample: Sample) {

@@ -35,6 +35,23 @@ test "a late reply stays in sight, and so does what it replies to" {
   expect sizes(rally(10) + [row("late", 20, :agent, "m4")]) == [1, 3, 1, 5, 1]
 }
 
+test "a reply is prompt from three places away, but not from four" {
+  var rows = rally(10)
+  rows[5].replies_to.push("m2")
+  expect sizes(rows) == [1, 8, 1]
+  rows[5].replies_to.push("m1")
+  expect sizes(rows) == [1, 1, 3, 1, 3, 1]
+}
+
+test "a message with no links stays in sight" {
+  expect sizes(rally(10) + [row("survey", 4, :auto)]) == [1, 4, 1, 4, 1]
+}
+
+test "a message with a copy in another channel stays in sight" {
+  rows = rally(10)
+  expect sizes(rows + [Row { ..rows[4], channel: "chat" }]) == [1, 3, 1, 1, 3, 1]
+}
+
 test "a move to another ticket or channel stays in sight" {
   var rows = rally(10)
   is_ticket = each(true, false)

@@ -42,6 +42,17 @@ test "an empty export is a picture too" {
   expect svg_of([]).contains("0 messages, 0 unanswered")
 }
 
+test "the title names each customer once, and nobody else" {
+  var rows: List<Row> = [
+    row("a", 1, :customer),
+    row("b", 2, :agent),
+    row("c", 3, :customer),
+    row("d", 4, :customer),
+  ]
+  rows[2].content.sender = "Ann"
+  expect Page.of(svg_of(rows)).with_class("title")[0].text == "Conversation with customer, Ann"
+}
+
 test "no text from the export becomes markup" (noise: Text) {
   hostile = "<script>]]>&'\"\u{1}\u{ffff}{noise}"
   var question = row("q", 1, :customer, hostile, ticket: hostile)
@@ -85,6 +96,19 @@ test "all of the picture is on the page" (sample: Sample) {
   for element in page.elements {
     expect 0 <= element.x() <= width - element.number("width")
     expect 0 <= element.y() <= height - element.number("height")
+  }
+}
+
+test "no words run off the page, or into the next mark of the legend" (sample: Sample) {
+  page = sample.read().page
+  for line in page.with_class("words") + page.with_class("remark") {
+    expect line.x() + typeset.width(line.text) <= page.elements[0].number("width")
+  }
+
+  legend = page.with_class("mark")
+  for at in 1..Mark.all.size {
+    label = page.elements[legend[at - 1].end]
+    expect legend[at - 1].x() < label.x() < legend[at].x() - typeset.width(label.text)
   }
 }
 
