@@ -26,6 +26,13 @@ test "the ticket, the channel and the text may be left out" {
   expect row.replies_to.is_empty()
 }
 
+fn time_in(cell: Str) -> Moment { parse("{header}m1,{cell},Ann,customer,")[0].content.time }
+
+test "a time is read to the microsecond, and a leap second as the second after it" {
+  expect time_in("1970-01-01T00:00:00.0000019Z") == Moment.epoch() + 1us
+  expect time_in("2016-12-31T23:59:60Z") == time_in("2017-01-01T00:00:00Z")
+}
+
 test "a header alone is an empty export" { expect parse(header).is_empty() }
 
 table Mistake | row: Str                                | problem: Str {
