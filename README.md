@@ -28,15 +28,22 @@ Rows are **copies** if they share an id, or have the same time, sender, role and
 
 ## What's proved
 For any rows that were read:
-- The messages are in time order.
-- Every row is in exactly one message, along with all of its copies and nothing else. Rows are refused exactly when one id names two different messages.
-- A customer's message is marked unanswered exactly when it has no answer, as defined above. So a note never counts as one.
-- Every message has one place on the line, in order, and an unanswered one is never in a fold.
-- If the arcs can be split between the two sides without crossings, they are. The count of crossings is 0 exactly when there are none.
-- An arc has a higher level than each arc that it encloses on its side.
+- Every row is in exactly one message, along with all of its copies and nothing else. Those rows are refused exactly when one id names two different messages.
+- Every message has one place on the line, and none is to the left of an earlier one.
+- A customer's message has the "never answered" mark, and stands in a "no answer" band, exactly when it has no answer, as defined above. So a note never counts as one. No other message stands in a band, and each has its own role's mark or is in a fold.
+- A fold never holds an unanswered message, a note, or the first or last message.
+- Each reply has one arc between its place and its parent's, unless both are in the same fold, and there are no other arcs. An arc has the role of a reply that it stands for, and is an agent's if any of them is.
+- If those arcs can be split between the two sides without crossings, they are. The count of crossings is 0 exactly when there are none.
+- An arc is higher than each arc that it encloses on its side.
+
+It's also proved that a refused export changes no file.
+
+The proofs start after the CSV is read. They stop at src/placement.stet, where each mark, band and arc has its kind and its pixels, but isn't SVG yet. They don't show that a run ends, or that it can't panic.
 
 ## What's only tested
-Reading the CSV, the order of messages at one instant, which routine messages are folded, that each reply outside a fold becomes an arc, and turning all this into SVG, with its numbers and warnings.
+- **Writing the SVG.** The tests generate conversations, read their pictures back, and compare them with what happened: the place and kind of each mark, band and arc, the times, the tickets, the list and the summary's counts. They also check the colors in the style sheet, and that all of it is on the page. No test opens a browser, and the widths of text are estimates.
+- Reading the CSV, the warnings, the exit codes, and that `--out` doesn't overwrite the export.
+- The order of messages at one instant, which routine messages are folded, and which side an arc takes when it can't cross another.
 
 When crossings can't be avoided, arcs change sides until no single move helps. That's tested too, and doesn't always leave the fewest possible.
 
