@@ -29,6 +29,8 @@ fn is_lower(a: Int, b: Int) -> Bool { a < b }
 // before its reply, except over a link that closes a loop, so those links are dropped.
 fn without_loops(count: Size, links: [Link]) -> List<Link> {
   var finished = List.filled(count, 0)
+
+  // allow(slow-guard): it looks at each message once, as the search itself does.
   for rank, at in parent_graph(count, links).postorder(List.filled_by(count, at => at)) {
     finished[at] = rank
   }
