@@ -67,6 +67,7 @@ pub fn find_stops(conversation: Conversation, should_fold: Bool) -> List<Stop> {
   is_routine = find_routine(conversation)
   var stops = List<Stop>(), start = 0
   while start < is_routine.size {
+    // The stops so far hold just the messages before start.
     invariant covers(stops, start) and 0 <= start <= is_routine.size
 
     var end = start

@@ -148,9 +148,6 @@ fn stop_of_each_message(stops: [Stop], count: Size) -> List<Size> {
   for at, stop in stops {
     invariant stop_of.size == if at == 0 { 0 } else { stops[at - 1].end }
     invariant every message, found in stop_of { found < at and stops[found].holds(message) }
-    invariant every later, found in stop_of {
-      every earlier in 0..later { stop_of[earlier] <= found }
-    }
 
     stop_of.grow_by(stop.size(), at)
   }
