@@ -51,6 +51,14 @@ test "the export is never overwritten, and a bad export saves nothing" with scen
   })
 }
 
+test "an export that comes by standard input isn't overwritten either" with scenarios {
+  with_tool(() => {
+    expect run_command("-o in.csv", input: small_export)
+      == CommandResult { exit_code: 2, stderr: "arcs: --out would overwrite the export\n" }
+    expect read_file("in.csv") == small_export
+  })
+}
+
 test "a refused export leaves the old picture alone" with scenarios {
   refused = small_export.replace("m3,", each("m1,", "m1;2,", "\""))
   with_tool(() => {

@@ -34,7 +34,13 @@ cp in.csv before.csv
 ln -s in.csv link.svg
 expect_exit 2 "$PROGRAM" in.csv -o link.svg
 expect_text err 'would overwrite the export'
+expect_exit 2 "$PROGRAM" -o link.svg < in.csv
+cat in.csv | expect_exit 2 "$PROGRAM" -o in.csv
 cmp before.csv in.csv
+
+ln -s loop.svg loop.svg
+expect_exit 3 "$PROGRAM" in.csv -o loop.svg
+expect_exit 3 "$PROGRAM" -o loop.svg < in.csv
 
 expect_exit 2 "$PROGRAM" missing
 expect_text err 'no such file or folder'
