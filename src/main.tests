@@ -59,6 +59,24 @@ test "an export that comes by standard input isn't overwritten either" with scen
   })
 }
 
+test "however an export arrives, it's kept, and any other file is replaced" (sample: Sample)
+    with scenarios {
+  text = Story.of(sample.scenes, sample.seed).export()
+  with_tool(() => {
+    write_file("in.csv", text)
+    for source in ["in.csv", "./in.csv", ""] {
+      for out in ["in.csv", "./in.csv"] {
+        expect run_command("{source} -o {out}", input: text).exit_code == 2
+        expect read_file("in.csv") == text
+      }
+
+      write_file("out.svg", "x".repeat(text.size))
+      expect run_command("{source} -o out.svg", input: text).exit_code == 0
+      expect read_file("out.svg") is some(saved) and saved.starts_with("<svg")
+    }
+  })
+}
+
 test "a refused export leaves the old picture alone" with scenarios {
   refused = small_export.replace("m3,", each("m1,", "m1;2,", "\""))
   with_tool(() => {
