@@ -24,4 +24,4 @@
 - Sides are chosen after folding. Replies between the same two stops share one arc, which is drawn as an agent's if any of them is.
 - An agent's arc goes above the line and anyone else's below, unless it could cross another.
 - The list under the diagram shows an unanswered message in full, and cuts any other to one line.
-- `--out` never overwrites the export that's named beside it, and a refused export leaves the old picture alone.
+- `--out` never overwrites the export, or a file with the very same bytes, so one that comes by standard input is safe too. A refused export leaves the old picture alone.

@@ -36,15 +36,12 @@ fn read_export(file: cli.File?) -> Text {
   bytes.into_text() else fail Failure { cause: :bad_export, message: "the export isn't UTF-8" }
 }
 
-fn refuse_overwriting_export(options: Options) {
-  (some(file), some(out)) = (options.file, options.out) else return
-  is_same = io.is_same_file(file.path(), out.path()) catch e {
-    fail Failure { cause: :bad_usage, message: "{e}" }
-  }
-
-  if is_same {
-    fail Failure { cause: :bad_usage, message: "--out would overwrite the export" }
-  }
+// Standard input has no name to compare, so its file is known by what it holds.
+fn would_overwrite_export(options: Options, text: Str) -> Bool {
+  out = options.out?.path() else return false
+  if options.file is some(file) and io.is_same_file(file.path(), out) { return true }
+  found = io.stat(out) else return false
+  found.kind == :file and found.size == text.size and io.read(out) == text.bytes
 }
 
 // The picture is the only file that's written, and a refused export leaves the old one alone.
@@ -56,10 +53,21 @@ fn run(options: Options) {
     options.file is none or options.out is none or io.is_same_file returned false
   }
 
-  refuse_overwriting_export(options)
+  claim before io.save_or_print(_, _) {
+    any read_export returned exported { would_overwrite_export(options, exported) returned false }
+  }
+
   text = read_export(options.file)
   conversation = Conversation.of(export.parse(text)) catch e {
     fail Failure { cause: :bad_export, message: "line {e.line}: {e.problem}" }
+  }
+
+  would_overwrite = would_overwrite_export(options, text) catch e {
+    fail Failure { cause: :write_failed, message: "{e}" }
+  }
+
+  if would_overwrite {
+    fail Failure { cause: :bad_usage, message: "--out would overwrite the export" }
   }
 
   for warning in warnings.find(conversation) {
