@@ -26,6 +26,14 @@ test "the ticket, the channel and the text may be left out" {
   expect row.replies_to.is_empty()
 }
 
+test "a column that's ignored may have another's name" {
+  expect parse("Tag,Tag,{header}a,b,m1,2027-01-04T09:30:00Z,Bo,note,")[0].id == "m1"
+}
+
+test "a no-break space beside a column's name doesn't hide the column" {
+  expect parse("text\u{a0},{header}Hi,m1,2027-01-04T09:30:00Z,Bo,note,")[0].content.text == "Hi"
+}
+
 fn time_in(cell: Str) -> Moment { parse("{header}m1,{cell},Ann,customer,")[0].content.time }
 
 test "a time is read to the microsecond, and a leap second as the second after it" {
