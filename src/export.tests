@@ -1,3 +1,4 @@
+import random
 import tasks
 
 const header = "id,time,sender,role,reply_to\n"
@@ -34,6 +35,46 @@ test "a no-break space beside a column's name doesn't hide the column" {
   expect parse("text\u{a0},{header}Hi,m1,2027-01-04T09:30:00Z,Bo,note,")[0].content.text == "Hi"
 }
 
+const full_row: List<(Text, Text)> = [
+  ("id", "m1"),
+  ("time", "2027-01-04T09:30:00Z"),
+  ("sender", "Ann"),
+  ("role", "customer"),
+  ("reply_to", "m0"),
+  ("ticket", "T1"),
+  ("channel", "chat"),
+  ("text", "Hi"),
+]
+
+// Takes each column's name and its cell in the only row.
+fn export_of(columns: [(Text, Text)]) -> Text {
+  var out = csv.Writer.for_programs(',')
+  out.write_row(columns.map(column => column.0))
+  out.write_row(columns.map(column => column.1))
+  out.take_text()
+}
+
+type ExtraColumn = tag | status | texts
+
+test "a row is the same however its header is written" (extras: List<ExtraColumn?>, seed: u64) {
+  var rng = random.new(seed), columns = copy full_row
+  for extra in extras { columns.push((extra?.name else "", "ignored")) }
+  rng.shuffle(edit columns)
+  spaces = ["", " ", "\t", "\u{a0}", "\u{3000}"]
+  for edit column in columns {
+    space = spaces[rng.below(spaces.size)]
+    if rng.below(2) == 0 { column.0 = column.0.upper_ascii() }
+    column.0 = "{space}{column.0}{space}"
+  }
+
+  expect parse(export_of(columns)) == parse(export_of(full_row))
+}
+
+test "a column that's read can't be named twice" {
+  (name, value) = each(full_row)
+  expect parse(export_of(full_row + [(name.upper_ascii(), value)])) fails Invalid { line: 1, .. }
+}
+
 fn time_in(cell: Str) -> Moment { parse("{header}m1,{cell},Ann,customer,")[0].content.time }
 
 test "a time is read to the microsecond, and a leap second as the second after it" {
@@ -51,6 +92,8 @@ table Mistake | row: Str                                | problem: Str {
   odd_role    | "m1,2027-01-04T09:30:00Z,Ann,private,"  | "the role isn't"
   no_zone     | "m1,2027-01-04T09:30:00,Ann,customer,"  | "the time isn't"
   no_day      | "m1,2027-02-30T09:30:00Z,Ann,customer," | "the time isn't"
+  short       | "m1,2027-01-04T09:30:00Z,Ann,agent"     | "a row has a different number of cells"
+  long        | "m1,2027-01-04T09:30:00Z,Bo,agent,a,b"  | "a row has a different number of cells"
   quote       | "m1,\"2027"                             | "a quote isn't closed"
 }
 
