@@ -16,7 +16,7 @@
 ## Other rules
 - Whitespace in a cell doesn't matter: each run of it is one space. Column names and roles may be in any case, but ids, senders and texts are compared exactly.
 - Without a text, rows are copies only if they share an id, since two attachments can be sent at one instant.
-- An export in which one id names two different messages is refused, with both lines. So is any bad row, since skipping it could hide a question.
+- An export in which one id names two different messages is refused, with both lines. So is a header that repeats a column that's read, and any bad row, since skipping it could hide a question.
 - A reply to an id that's missing gets a warning and no arc. One that's dated before its parent gets a warning and an arc, but answers nothing. A reply to itself or its own copy is ignored.
 - Among messages of the same instant, a reply comes after what it replies to. Otherwise they keep the export's order: next comes the first that isn't waiting for a parent. If replies form a loop, one of them has to go before its parent.
 - Times are read to the microsecond, with a leap second taken as the second after it, and shown in UTC. The line's stops are evenly spaced, whatever the time between them.

@@ -23,6 +23,7 @@ pub data Row {
 pub data Invalid { line: Int, problem: Text }
 
 const required_columns: [Str; 5] = ["id", "time", "sender", "role", "reply_to"]
+const optional_columns: [Str; 3] = ["ticket", "channel", "text"]
 
 pub fn parse(text: Str) -> List<Row> {
   read_rows(text) catch csv.ParseError(e) {
@@ -31,57 +32,87 @@ pub fn parse(text: Str) -> List<Row> {
 }
 
 fn read_rows(text: Str) -> List<Row> {
-  var reader = csv.named_reader(text, ',')
-  reader.rename_columns(name => name.trim().lower_ascii())
-  for column in required_columns {
-    if not reader.names.any(name => name == column) {
-      fail Invalid { line: reader.line, problem: "the header has no {column} column" }
-    }
-  }
+  var reader = csv.reader(text, ',')
+  _ = reader.next()
+  columns = find_columns(reader.row, reader.line)
+  width = reader.row.size
 
   var rows = List<Row>()
-  while reader.next() { rows.push(read_row(reader)) }
+  while reader.next() {
+    if reader.row.size != width {
+      fail csv.ParseError { line: reader.line, kind: :wrong_cell_count }
+    }
+
+    rows.push(read_row(Record { line: reader.line, cells: reader.row, columns }))
+  }
+
   rows
 }
 
-fn read_row(reader: csv.Reader) -> Row {
-  line = reader.line
-  id = required_cell(reader, "id")
+// csv.named_reader would refuse any repeated name, even of a column that's ignored.
+fn find_columns(header: [Text], line: Int) -> Map<Text, Size> {
+  var columns = Map<Text, Size>()
+  for at, heading in header {
+    name = unicode.trim(heading).lower_ascii()
+    if not (required_columns.has(name) or optional_columns.has(name)) { continue }
+    if columns.has(name) {
+      fail Invalid { line, problem: "the header has two {name} columns" }
+    }
+
+    columns[name] = at
+  }
+
+  for name in required_columns {
+    if not columns.has(name) {
+      fail Invalid { line, problem: "the header has no {name} column" }
+    }
+  }
+
+  columns
+}
+
+// A row as it's written. `columns` has the position of each column's cell.
+data Record { line: Int, cells: [Text], columns: read Map<Text, Size> }
+
+fn read_row(record: Record) -> Row {
+  line = record.line
+  id = required_cell(record, "id")
 
   // A reply to "a;b" would be taken as the answer to a.
   if id.has(';') {
     fail Invalid { line, problem: "the id has a ; in it, so no reply could name it" }
   }
 
-  sent = time.parse(required_cell(reader, "time")) else fail Invalid {
+  sent = time.parse(required_cell(record, "time")) else fail Invalid {
     line,
     problem: "the time isn't like 2027-01-04T09:30:00Z or 2027-01-04T10:30:00+01:00",
   }
 
-  sender = required_cell(reader, "sender")
-  role = Role.from_name(required_cell(reader, "role").lower_ascii())
+  sender = required_cell(record, "sender")
+  role = Role.from_name(required_cell(record, "role").lower_ascii())
     else fail Invalid { line, problem: "the role isn't customer, agent, note or auto" }
 
   Row {
     line,
     id,
-    content: Content { time: sent, sender, role, text: cell(reader, "text") },
-    replies_to: split_ids(cell(reader, "reply_to")),
-    ticket: cell(reader, "ticket"),
-    channel: cell(reader, "channel"),
+    content: Content { time: sent, sender, role, text: cell(record, "text") },
+    replies_to: split_ids(cell(record, "reply_to")),
+    ticket: cell(record, "ticket"),
+    channel: cell(record, "channel"),
   }
 }
 
 // Each run of whitespace becomes one space, since copies of a message are often wrapped
 // differently.
-fn cell(reader: csv.Reader, column: Str) -> Text {
-  unicode.words(reader.get(column) else "").join(" ")
+fn cell(record: Record, column: Str) -> Text {
+  at = record.columns.get(column) else return ""
+  unicode.words(record.cells[at]).join(" ")
 }
 
-fn required_cell(reader: csv.Reader, column: Str) -> Text {
-  value = cell(reader, column)
+fn required_cell(record: Record, column: Str) -> Text {
+  value = cell(record, column)
   if value.is_empty() {
-    fail Invalid { line: reader.line, problem: "the {column} is blank" }
+    fail Invalid { line: record.line, problem: "the {column} is blank" }
   }
 
   value
