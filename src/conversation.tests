@@ -59,6 +59,24 @@ test "an answer may have the question's own time, but not an earlier one" {
   expect unanswered_in([row("r", 4, :agent, "q"), row("q", 5, :customer)]) == ["q"]
 }
 
+// Reads a question and an agent's reply to it, with their times as an export writes them.
+fn exchange_at(asked: Str, replied: Str) -> List<Row> {
+  export.parse("""
+    id,time,sender,role,reply_to,text
+    q,{asked},Ann,customer,,q
+    r,{replied},Bo,agent,q,r
+    """)
+}
+
+test "a leap second is before the next second, and 100 ns are enough to come first" {
+  (earlier, later) = each(
+    ("2016-12-31T23:59:60.8Z", "2017-01-01T00:00:00.2Z"),
+    ("2027-01-04T09:00:00.0000001Z", "2027-01-04T09:00:00.0000002Z"),
+  )
+  expect order_of(exchange_at(earlier, later)) == "q r"
+  expect order_of(exchange_at(later, earlier)) == "r q"
+}
+
 fn numbers_in(conversation: Conversation) -> List<Int> {
   conversation.messages.map(message => number_of(message.copies[0].id))
 }
