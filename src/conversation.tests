@@ -77,6 +77,31 @@ test "a leap second is before the next second, and 100 ns are enough to come fir
   expect order_of(exchange_at(later, earlier)) == "r q"
 }
 
+// Three seconds in a row, in UTC and in India.
+table Second  | utc: Str              | local: Str {
+  before_leap | "2016-12-31T23:59:59" | "2017-01-01T05:29:59"
+  leap        | "2016-12-31T23:59:60" | "2017-01-01T05:29:60"
+  after_leap  | "2017-01-01T00:00:00" | "2017-01-01T05:30:00"
+}
+
+type Nanos = Int where 0 <= it <= 999_999_999
+data Written { second: Second, nanos: Nanos, is_local: Bool }
+
+fn Written.cell(self) -> Text {
+  fraction = @nanos.zero_pad(9)
+  if @is_local { "{@second.local}.{fraction}+05:30" } else { "{@second.utc}.{fraction}Z" }
+}
+
+test "messages are in the order of their times as they're written" (
+  asked: Written,
+  replied: Written,
+) {
+  rows = exchange_at(asked.cell(), replied.cell())
+  is_early = (Int(replied.second), replied.nanos) < (Int(asked.second), asked.nanos)
+  expect order_of(rows) == if is_early { "r q" } else { "q r" }
+  expect unanswered_in(rows).has("q") == is_early
+}
+
 fn numbers_in(conversation: Conversation) -> List<Int> {
   conversation.messages.map(message => number_of(message.copies[0].id))
 }
