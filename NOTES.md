@@ -19,7 +19,7 @@
 - An export in which one id names two different messages is refused, with both lines. So is a header that repeats a column that's read, and any bad row, since skipping it could hide a question.
 - A reply to an id that's missing gets a warning and no arc. One that's dated before its parent gets a warning and an arc, but answers nothing. A reply to itself or its own copy is ignored.
 - Among messages of the same instant, a reply comes after what it replies to. Otherwise they keep the export's order: next comes the first that isn't waiting for a parent. If replies form a loop, one of them has to go before its parent.
-- Times are read to the microsecond, with a leap second taken as the second after it, and shown in UTC. The line's stops are evenly spaced, whatever the time between them.
+- Times are read to the nanosecond, leap seconds included, and shown in UTC. The line's stops are evenly spaced, whatever the time between them.
 - A fold is three or more routine messages in a row. A message is routine if it replies or is replied to, and each of those replies comes within three places, and neither touches nor skips a note or an unanswered message. The first and last messages are never folded, and nor is one whose tickets or channels differ from those of the one before it.
 - Sides are chosen after folding. Replies between the same two stops share one arc, which is drawn as an agent's if any of them is.
 - An agent's arc goes above the line and anyone else's below, unless it could cross another.

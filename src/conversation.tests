@@ -157,6 +157,6 @@ test "at one instant, a message is passed over only while it waits for a parent"
 
 // Rounds the time down, so that many messages tie.
 fn to_the_hour(take exact: Row) -> Row {
-  exact.content.time = Moment.from_seconds(exact.content.time.seconds() / 3600 * 3600)
+  exact.content.time.second = Moment.from_seconds(exact.content.time.second.seconds() / 3600 * 3600)
   exact
 }

@@ -77,7 +77,7 @@ fn draw_times(conversation: Conversation, stops: [PlacedStop], top: Int) -> List
   var labels: List<Html> = ["<text class='small quiet' y='{top + 28}'>Time (UTC)</text>\n"]
   var last_date: time.Date? = none
   for placed in stops {
-    sent = conversation.messages[placed.stop.start].content.time
+    sent = conversation.messages[placed.stop.start].content.time.second
     if last_date != time.date(sent) {
       labels.push("<text class='date' x='{placed.x}' y='{top + 14}'>{wording.day(sent)}</text>\n")
     }

@@ -178,7 +178,7 @@ test "under each stop is its time, and its date if that's new" (sample: Sample) 
   Reading { story, page, stops } = sample.read()
   var clocks = List<(Int, Text)>(), dates = List<(Int, Text)>(), last_date: time.Date? = none
   for stop in stops {
-    sent = story.sent[stop.numbers[0]].content.time
+    sent = story.sent[stop.numbers[0]].content.time.second
     clocks.push((stop.x, time.format(sent)[11..16]))
     if last_date != time.date(sent) { dates.push((stop.x, wording.day(sent))) }
     last_date = time.date(sent)

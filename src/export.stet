@@ -1,14 +1,14 @@
 // Reads a help desk's export: a CSV file with a row for each copy of a message.
 import csv
-import time
 import unicode
+import ./instant { Instant }
 
 // A `note` is internal, so the customer never sees it. An `auto` message is sent by a machine, as
 // "We got your request" is.
 pub type Role = customer | agent | note | auto
 
 // What all the copies of a message have in common.
-pub data Content { time: Moment, sender: Text, role: Role, text: Text }
+pub data Content { time: Instant, sender: Text, role: Role, text: Text }
 
 // A ticket, a channel or a text that the export doesn't give is empty.
 pub data Row {
@@ -83,7 +83,7 @@ fn read_row(record: Record) -> Row {
     fail Invalid { line, problem: "the id has a ; in it, so no reply could name it" }
   }
 
-  sent = time.parse(required_cell(record, "time")) else fail Invalid {
+  sent = Instant.parse(required_cell(record, "time")) else fail Invalid {
     line,
     problem: "the time isn't like 2027-01-04T09:30:00Z or 2027-01-04T10:30:00+01:00",
   }

@@ -10,7 +10,7 @@ test "reads every column, in any order and case, and skips unknown ones" {
       my order, please?"
     """)
   content = Content {
-    time: Moment.from_seconds(5),
+    time: Instant { second: Moment.from_seconds(5) },
     sender: "Ann",
     role: :customer,
     text: "Where is my order, please?",
@@ -75,11 +75,11 @@ test "a column that's read can't be named twice" {
   expect parse(export_of(full_row + [(name.upper_ascii(), value)])) fails Invalid { line: 1, .. }
 }
 
-fn time_in(cell: Str) -> Moment { parse("{header}m1,{cell},Ann,customer,")[0].content.time }
+fn time_in(cell: Str) -> Instant { parse("{header}m1,{cell},Ann,customer,")[0].content.time }
 
-test "a time is read to the microsecond, and a leap second as the second after it" {
-  expect time_in("1970-01-01T00:00:00.0000019Z") == Moment.epoch() + 1us
-  expect time_in("2016-12-31T23:59:60Z") == time_in("2017-01-01T00:00:00Z")
+test "a time is read to the nanosecond, and a leap second stays in its own day" {
+  expect time_in("1970-01-01T00:00:00.0000000019Z") == Instant { second: Moment.epoch(), nanos: 1 }
+  expect time_in("2016-12-31T23:59:60Z").second == time_in("2016-12-31T23:59:59Z").second
 }
 
 test "a header alone is an empty export" { expect parse(header).is_empty() }

@@ -26,7 +26,7 @@ test "an unanswered message stays in sight, with what it replies to" {
 
 test "a note, or a message that was skipped, splits a fold" {
   var rows = rally(12)
-  for edit later in rows[6..] { later.content.time += 1m }
+  for edit later in rows[6..] { later.content.time.second += 1m }
   rows.push(row("x", 6, each(:note, :customer)))
   expect sizes(rows) == [1, 4, 1, 1, 1, 4, 1]
 }

@@ -1,3 +1,4 @@
+import ./instant { Instant }
 import ./samples { row }
 
 fn ids_of(rows: [Row]) -> Text {
@@ -13,7 +14,7 @@ test "a copy is merged, whether it kept its id or got a new one" {
 test "another time, sender, role or text makes another message" {
   first = row("a", 1, :agent)
   content = each(
-    Content { ..first.content, time: first.content.time + 1ms },
+    Content { ..first.content, time: Instant { ..first.content.time, nanos: 1 } },
     Content { ..first.content, sender: "Cy" },
     Content { ..first.content, role: :note },
     Content { ..first.content, text: "other" },

@@ -4,6 +4,7 @@ import csv
 import random
 import time
 import ./export { Content, Role, Row }
+import ./instant { Instant }
 
 // Random steps are seldom routine, so a story also has exchanges, in which the customer and an
 // agent take turns to reply to the message before.
@@ -100,7 +101,12 @@ fn content_of(step: Step, number: Int, minute: Int) -> Content {
     :long => "Text {number} goes on{" and on".repeat(20)}, and why?"
   }
 
-  Content { time: Moment.from_seconds(60 * minute), sender, role: step.role, text }
+  Content {
+    time: Instant { second: Moment.from_seconds(60 * minute) },
+    sender,
+    role: step.role,
+    text,
+  }
 }
 
 // A reply names its parent's renumbered copy, if it has one. A blank message keeps its id, or its
@@ -126,9 +132,9 @@ pub fn Story.export(self) -> Text {
   for row in @rows {
     content = row.content
     sent = if row.line % 2 == 0 {
-      time.format(content.time)
+      time.format(content.time.second)
     } else {
-      time.format(content.time - 5h).replace("Z", "-05:00")
+      time.format(content.time.second - 5h).replace("Z", "-05:00")
     }
 
     out.write_row([

@@ -65,7 +65,7 @@ fn message_entry(conversation: Conversation, at: Size, instead: Set<Text>) -> En
 
 fn fold_entry(conversation: Conversation, stop: Stop) -> Entry {
   held = conversation.messages[stop.start..stop.end]
-  last = held[held.size - 1].content.time
+  last = held[held.size - 1].content.time.second
   Entry {
     sender: Set.of(held.map(message => message.content.sender)).keys().join(", "),
     lines: [],
@@ -97,7 +97,7 @@ fn draw_row(conversation: Conversation, stop: Stop, entry: Entry, height: Int) -
 
   mark = Mark.of(conversation, stop)
   first = conversation.messages[stop.start]
-  sent = first.content.time
+  sent = first.content.time.second
   place = (first.channels().keys() + first.tickets().keys()).join(" · ")
   tooltip = conversation.messages[stop.start..stop.end]
     .map(message => "{message.content.sender} ({message.copies[0].id}): {message.content.text}")

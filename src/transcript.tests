@@ -41,7 +41,7 @@ test "a stop's row says when, who and where, and pointing at it shows every word
       panic("a row has its cells")
     }
 
-    expect when.text == time.format(held[0].content.time)[..16].replace("T", " ")
+    expect when.text == time.format(held[0].content.time.second)[..16].replace("T", " ")
     expect who.text == Set.of(held.map(sent => sent.content.sender)).keys().join(", ")
     places = Set.of(place.text.split_text(" · ").map(name => "{name}"))
     for at, line in stop.row.named("title")[0].text.lines() {

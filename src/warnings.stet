@@ -1,12 +1,13 @@
 // Finds the replies that the export got wrong. They don't stop the picture, but they may be why a
 // message looks unanswered.
 import ./conversation { Conversation }
+import ./instant { Instant }
 
 pub data Warning { line: Int, problem: Text }
 
 // Returns them in the order of their lines.
 pub fn find(conversation: Conversation) -> List<Warning> {
-  var times = Map<Text, Moment>(), warnings = List<Warning>()
+  var times = Map<Text, Instant>(), warnings = List<Warning>()
   for message in conversation.messages {
     for row in message.copies { times[row.id] = row.content.time }
   }
@@ -28,7 +29,7 @@ pub fn find(conversation: Conversation) -> List<Warning> {
   warnings
 }
 
-fn problem_with_reply(sent: Moment, parent_sent: Moment?) -> Str? {
+fn problem_with_reply(sent: Instant, parent_sent: Instant?) -> Str? {
   earliest = parent_sent else return "isn't in the export"
   if sent < earliest { "has a later time" } else { none }
 }
