@@ -59,6 +59,14 @@ test "an answer may have the question's own time, but not an earlier one" {
   expect unanswered_in([row("r", 4, :agent, "q"), row("q", 5, :customer)]) == ["q"]
 }
 
+test "a second yes in the same minute, to another question, is another message" {
+  first = row("yes", 1, :customer, "order?")
+  second = Row { ..first, id: "again", replies_to: ["refund?"] }
+  rows = [row("order?", 1, :agent), first, row("refund?", 1, :agent, "yes"), second]
+  expect order_of(rows) == "order? yes refund? again"
+  expect Conversation.of(rows).is_unanswered == [false, false, false, true]
+}
+
 // Reads a question and an agent's reply to it, with their times as an export writes them.
 fn exchange_at(asked: Str, replied: Str) -> List<Row> {
   export.parse("""
