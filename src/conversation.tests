@@ -1,3 +1,4 @@
+import random
 import ./samples { row }
 import ./stories { Scene, Story, number_of }
 
@@ -167,4 +168,43 @@ test "at one instant, a message is passed over only while it waits for a parent"
 fn to_the_hour(take exact: Row) -> Row {
   exact.content.time.second = Moment.from_seconds(exact.content.time.second.seconds() / 3600 * 3600)
   exact
+}
+
+// A merge may copy a row into its own ticket or another, with its old id or a new one.
+data Merge { is_moved: Bool, is_renumbered: Bool }
+data Round { is_answered: Bool, merge: Merge? }
+
+// An agent asks something new, and the customer always says the same, at the same instant.
+fn Round.rows(self, number: Int) -> List<Row> {
+  var rows: List<Row> = [
+    row("ask{number}", 1, :agent),
+    Row { ..row("yes", 1, :customer, "ask{number}"), id: "yes{number}" },
+  ]
+  if @is_answered { rows.push(row("ok{number}", 1, :agent, "yes{number}")) }
+
+  merge = @merge else return rows
+  suffix = if merge.is_renumbered { "-copy" } else { "" }
+  rows + rows.map(original => Row {
+    ..original,
+    id: "{original.id}{suffix}",
+    replies_to: original.replies_to.map(id => "{id}{suffix}"),
+    ticket: if merge.is_moved { "T2" } else { "" },
+  })
+}
+
+test "each reply counts once and needs its own answer, whatever its words" (
+  rounds: List<Round>,
+  seed: u64,
+) {
+  var rows = List<Row>(), rng = random.new(seed)
+  for number, round in rounds { rows.append(round.rows(number)) }
+  rng.shuffle(edit rows)
+  conversation = Conversation.of(rows)
+  expect conversation.messages.size == 2 * rounds.size + rounds.count(round => round.is_answered)
+  for number, round in rounds {
+    at = conversation.messages.find_where(
+      message => message.copies.any(kept => kept.id == "yes{number}")
+    ) else panic("every row is in a message")
+    expect conversation.is_unanswered[at] == not round.is_answered
+  }
 }

@@ -22,6 +22,35 @@ test "another time, sender, role or text makes another message" {
   expect ids_of([first, Row { ..first, id: "b", content }]) == "a b"
 }
 
+test "a renumbered copy may lose links, name other copies, or join another ticket's thread" {
+  question = row("q", 1, :customer)
+  reply = row("r", 2, :agent, "p q")
+  rows = [
+    row("o", 1, :customer),
+    row("p", 1, :customer),
+    question,
+    Row { ..question, id: "q2" },
+    reply,
+    each(
+      Row { ..reply, id: "r2", replies_to: [] },
+      Row { ..reply, id: "r2", replies_to: ["q2"] },
+      Row { ..reply, id: "r2", replies_to: ["r", "gone"] },
+      Row { ..reply, id: "r2", replies_to: ["o"], ticket: "T2" },
+    ),
+  ]
+  expect ids_of(rows) == "o p q=q2 r=r2"
+}
+
+test "rows with one id are copies, whatever they reply to" {
+  rows = [
+    row("p", 1, :customer),
+    row("q", 1, :customer),
+    row("r", 2, :agent, "p"),
+    row("r", 2, :agent, "q"),
+  ]
+  expect ids_of(rows) == "p q r=r"
+}
+
 test "rows without text are copies only if they share an id" {
   var photo = row("a", 1, :customer)
   photo.content.text = ""
