@@ -2,7 +2,11 @@
 
 ## Open questions about the spec
 - **What does the export look like?** The spec names no format. It's a CSV file, with a `role` column, since nothing else tells a customer from an agent or a reply from an internal note.
-- **What is a duplicate copy?** Rows with the same id, or with the same time, sender, role and text. So the same words, sent twice by one sender at one instant, count as one message, which has the reply links of both.
+- **What is a duplicate copy?** Rows with the same id, or with the same time, sender, role and text. The exception is words that one ticket has twice, in reply to different messages, like a "Yes" to each of two questions in one minute (README.md has the exact rule). It can still be wrong both ways:
+  - Words sent twice at one instant count as one message, with the links and the answers of both, if one replies to nothing, if they're in different tickets, or if their parents are alike too.
+  - A renumbered copy counts twice if a merge gives it a new parent in the same ticket, or changes the links of words that were said twice.
+
+  If merges keep ids, the id alone should decide, and none of this is needed.
 - **What is an answer?** An agent's public message that replies to that very message, and isn't dated before it. A reply to the customer's next message, or to a note about this one, doesn't count, and neither does an automatic reply. A false alarm costs a glance, but a missed question costs a customer. So a closing "Thanks!" is highlighted too.
 
 ## Rules that must always hold
@@ -16,6 +20,7 @@
 ## Other rules
 - Whitespace in a cell doesn't matter: each run of it is one space. Column names and roles may be in any case, but ids, senders and texts are compared exactly.
 - Without a text, rows are copies only if they share an id, since two attachments can be sent at one instant.
+- In telling copies from repeated words, rows with no ticket count as being in one ticket.
 - An export in which one id names two different messages is refused, with both lines. So is a header that repeats a column that's read, and any bad row, since skipping it could hide a question.
 - A reply to an id that's missing gets a warning and no arc. One that's dated before its parent gets a warning and an arc, but answers nothing. A reply to itself or its own copy is ignored.
 - Among messages of the same instant, a reply comes after what it replies to. Otherwise they keep the export's order: next comes the first that isn't waiting for a parent. If replies form a loop, one of them has to go before its parent.

@@ -24,7 +24,9 @@ It's a UTF-8 CSV file with a header. The columns may come in any order, and othe
 | `reply_to` | The id that it replies to, several with `;` between them, or nothing |
 | `ticket`, `channel`, `text` | What their names say. These columns are optional |
 
-Rows are **copies** if they share an id, or have the same time, sender, role and text, and that text isn't blank. A customer's message is **answered** if an `agent` message that isn't dated before it replies to it, or to a copy of it.
+Rows are **copies** if they share an id, or have the same time, sender, role and text, and that text isn't blank. But if two such rows in one ticket are replies with no parent in common, the words were said twice, and only those with the same parents are copies. Parents count as the same if they have the same time, sender, role and text.
+
+A customer's message is **answered** if an `agent` message that isn't dated before it replies to it, or to a copy of it.
 
 ## What's proved
 For any rows that were read:

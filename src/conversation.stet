@@ -92,8 +92,9 @@ fn thread_ranks(messages: [Message]) -> Map<Text, Int> {
 // Says that the export itself has an agent's public reply to this row, or to a copy of it.
 pub spec fn has_public_reply(asked: Row, rows: [Row]) -> Bool {
   any reply in rows {
-    reply.content.role == :agent
-      and any target in rows { is_copy(target, asked) and reply.replies_to.has(target.id) }
+    reply.content.role == :agent and any target in rows {
+      is_copy(target, asked, rows) and reply.replies_to.has(target.id)
+    }
   }
 }
 

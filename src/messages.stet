@@ -1,5 +1,6 @@
 // Turns an export's rows into distinct messages.
 import ./export { Content, Invalid, Row }
+import ./repeats { has_clear_ids, is_repeat, number_repeats }
 
 // `copies` has the message's rows, in the export's order.
 pub data Message { content: Content, copies: List<Row> }
@@ -9,10 +10,11 @@ pub fn Message.channels(self) -> Set<Text> { given(@copies.map(row => row.channe
 
 fn given(cells: [Text]) -> Set<Text> { Set.of(cells.filter(cell => not cell.is_empty())) }
 
-// A merged ticket may give its copies new ids, so the words decide. A row with no text could be any
-// attachment, so there only the id can tell.
-pub spec fn is_copy(a: Row, b: Row) -> Bool {
-  a.content == b.content and (a.id == b.id or not a.content.text.is_empty())
+// A merged ticket may give its copies new ids, so the words decide, unless they were said twice. A
+// row with no text could be any attachment, so there only the id can tell.
+pub spec fn is_copy(a: Row, b: Row, rows: [Row]) -> Bool {
+  a.content == b.content
+    and (a.id == b.id or not (a.content.text.is_empty() or is_repeat(a, b, rows)))
 }
 
 // Says that each row is in one message, with all of its copies and nothing else.
@@ -24,7 +26,7 @@ pub spec fn counts_each_once(messages: [Message], rows: [Row]) -> Bool {
     and (every i, a in messages {
       every j, b in messages {
         every x in a.copies {
-          every y in b.copies { is_copy(x, y) == (i == j) }
+          every y in b.copies { is_copy(x, y, rows) == (i == j) }
         }
       }
     })
@@ -37,27 +39,47 @@ spec fn is_made_from(message: Message, rows: [Row]) -> Bool {
 
 // Returns the messages in the order of their first rows.
 pub fn merge_copies(rows: [Row]) -> List<Message> {
+  proved require has_clear_ids(rows)
   claim counts_each_once(result, rows)
 
-  rows
-    .group_by(row => fingerprint(row))
-    .values()
-    .map(copies => Message { content: copies[0].content, copies })
+  repeats = number_repeats(rows)
+  prove every a in rows {
+    every b in rows {
+      (fingerprint(a, repeats) == fingerprint(b, repeats)) == is_copy(a, b, rows)
+    }
+  }
+
+  groups = rows.group_by(row => fingerprint(row, repeats)).values()
+  prove every group in groups {
+    group.size > 0 and every row in group { rows.has(row) }
+  }
+
+  prove every i, a in groups {
+    every j, b in groups {
+      every x in a {
+        every y in b {
+          (fingerprint(x, repeats) == fingerprint(y, repeats)) == (i == j)
+        }
+      }
+    }
+  }
+
+  groups.map(copies => Message { content: copies[0].content, copies })
 }
 
-data Fingerprint { content: Content, id: Text? }
+data Fingerprint { content: Content, id: Text?, repeat: Int? }
 
-fn fingerprint(row: Row) -> Fingerprint {
-  Fingerprint { content: row.content, id: if row.content.text.is_empty() { row.id } else { none } }
+fn fingerprint(row: Row, repeats: Map<Text, Int>) -> Fingerprint {
+  Fingerprint {
+    content: row.content,
+    id: if row.content.text.is_empty() { row.id } else { none },
+    repeat: repeats.get(row.id),
+  }
 }
 
 // If one id named two messages, a reply to it might answer the wrong question.
 pub fn check_ids(rows: [Row]) {
-  claim succeeds == every a in rows {
-    every b in rows {
-      if a.id == b.id { is_copy(a, b) }
-    }
-  }
+  claim succeeds == has_clear_ids(rows)
 
   var first_rows = Map<Text, Row>()
   for at, row in rows {
