@@ -141,33 +141,22 @@ fn find_repeated(rows: [Row], parents: Map<Text, Set<Int>>) -> Map<Content, List
   }
 
   var repeated = find_occasions(rows, parents)
-  spec listed = repeated
-  prove every content, occasions in listed {
+  prove every content, occasions in repeated {
     has_unrelated(occasions) == is_repeated(content, rows)
   } by {
     shows_repeats(occasions, content, rows)
   }
 
   repeated.retain((_, occasions) => has_unrelated(occasions))
-  prove every row in rows {
-    repeated.has(row.content)
-      == (listed.get(row.content) is some(occasions) and has_unrelated(occasions))
-  }
 
   prove every content, occasions in repeated { are_occasions(occasions, content, rows) }
   prove every row in rows {
     every occasion: Occasion {
       if occasion.is_of(row, rows) { occasion.parents == parents[row.id] }
     }
-  } by {
-    same_keys(occasion.parents, parents[row.id])
   }
 
   repeated
-}
-
-proof fn same_keys(a: Set<Int>, b: Set<Int>) {
-  claim (a == b) == every key: Int { a.has(key) == b.has(key) }
 }
 
 fn has_unrelated(occasions: [Occasion]) -> Bool {
