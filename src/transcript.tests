@@ -2,6 +2,7 @@ import ./export { Row }
 import ./folds { find_stops }
 import ./reading { Reading, Sample }
 import ./samples { rally, row }
+import ./viewer { Page }
 
 fn transcript_of(rows: [Row]) -> Text {
   conversation = Conversation.of(rows)
@@ -78,5 +79,15 @@ test "only an unanswered message's row is highlighted" (sample: Sample) {
   Reading { story, page, stops } = sample.read()
   for at, group in page.with_class("row") {
     expect group.has_class("unanswered") == story.is_unanswered(stops[at].numbers[0])
+  }
+}
+
+test "a question after a row of dashes stays on the page" {
+  var question = row("q", 1, :customer)
+  question.content.text = "{"—".repeat(47)} refund?"
+
+  // A dash is as wide as the font is high.
+  for line in Page.of(transcript_of([question])).with_class("words") {
+    expect line.x() + 13 * line.text.count("—") <= width
   }
 }
