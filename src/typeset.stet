@@ -4,13 +4,19 @@
 import unicode
 
 fn letter_width(letter: Str) -> Int {
-  match letter[0] {
-    ' ' | 'i' | 'j' | 'l' | 'f' | 't' | 'I' | '.' | ',' | ':' | '!' | '\'' => 4
-    'r' | '-' | '(' | ')' => 5
-    'm' | 'w' | 'M' | 'W' | '@' | '%' => 13
+  (first, _) = letter.bytes.decode_char(0) else panic("a grapheme isn't empty")
+  if not letter.is_ascii() and unicode.display_width(letter) > 1 { return 17 }
+  match first {
+    ' ' | 'i' | 'j' | 'l' | 'f' | 't' | 'I' | '.' | ',' | ':' | '!' | '\'' | '·' => 4
+    'r' | '-' | '(' | ')' | '‘'..='„' => 5
+    'c' | 'k' | 's' | 'v' | 'x' | 'y' | 'z' => 7
+    'G' | 'M' | 'O' | 'Q' | 'm' | 'w' => 11
+    'W' | '@' | '%' | 'Æ' | 'æ' | 'Œ' | 'œ' | 'Ŵ' | 'Ύ' => 14
+    'Ђ' | 'Љ' | 'Њ' | 'Ћ' | 'Ж' | 'Ш' | 'Щ' | 'Ы' | 'Ю' | 'љ' => 14
     'A'..='Z' | '&' => 10
-    0..=127 => 7
-    else => if unicode.display_width(letter) > 1 { 17 } else { 10 }
+    '\u{0}'..='\u{7f}' => 8
+    '\u{80}'..='\u{7ff}' => 11  // Accents, Greek, Cyrillic, Hebrew and Arabic.
+    else => 14
   }
 }
 

@@ -1,6 +1,6 @@
 test "text is cut only if it doesn't fit, and capitals need more room" {
-  expect fit("abcde", 35) == "abcde"
-  expect fit("ABCDE", 35) == "AB…"
+  expect fit("abcde", 39) == "abcde"
+  expect fit("ABCDE", 39) == "AB…"
 }
 
 test "lines break at spaces, or else where they're full" {
