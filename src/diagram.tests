@@ -1,7 +1,8 @@
 import ./export { Role }
+import ./picture
 import ./reading { Reading, Sample, SeenArc, mark_reach }
 import ./samples { rally, row }
-import ./viewer { Page }
+import ./viewer { Element, Page }
 
 test "a merged message has a dot in each of its tickets, and each day is named once" {
   conversation = Conversation.of([
@@ -204,4 +205,19 @@ test "a ticket's lane has a dot under each of its messages, and no other" (sampl
       expect stop.numbers.all(number => story.sent[number].tickets.has(ticket) == xs.has(stop.x))
     }
   }
+}
+
+// Returns the picture of a question in each of these tickets.
+fn page_of_tickets(tickets: [Text]) -> Page {
+  conversation = Conversation.of(tickets.map(ticket => row(ticket, 1, :customer, ticket: ticket)))
+  Page.of(picture.draw(conversation, Layout.of(conversation, true)))
+}
+
+fn lane_names(page: Page) -> List<Element> {
+  page.named("text").filter(label => label.text.starts_with("Ticket "))
+}
+
+test "two tickets with one prefix have different names" {
+  expect lane_names(page_of_tickets(["SUPPORT-4711", "SUPPORT-4790"])).map(name => name.text)
+    == ["Ticket SUPPORT-4711", "Ticket SUPPORT-4790"]
 }
