@@ -221,3 +221,18 @@ test "two tickets with one prefix have different names" {
   expect lane_names(page_of_tickets(["SUPPORT-4711", "SUPPORT-4790"])).map(name => name.text)
     == ["Ticket SUPPORT-4711", "Ticket SUPPORT-4790"]
 }
+
+type PrefixSize = Int where 0 <= it <= 35
+
+test "a ticket is named in full, on the page and left of the line" (sizes: List<PrefixSize>) {
+  letter = each("W", "i", "0")
+  tickets = List.filled_by(sizes.size, at => "{letter.repeat(sizes[at])}{at}")
+  page = page_of_tickets(tickets)
+  names = lane_names(page)
+  expect names.map(name => name.text) == tickets.map(ticket => "Ticket {ticket}")
+  for name in names {
+    (left, right, _) = page.with_class("line")[0].level_line()
+    expect 0 <= name.x() and name.x() + typeset.width(name.text) * 11 / 13 <= left
+    expect right <= page.elements[0].number("width")
+  }
+}
