@@ -28,5 +28,6 @@
 - A fold is three or more routine messages in a row. A message is routine if it replies or is replied to, and each of those replies comes within three places, and neither touches nor skips a note or an unanswered message. The first and last messages are never folded, and nor is one whose tickets or channels differ from those of the one before it.
 - Sides are chosen after folding. Replies between the same two stops share one arc, which is drawn as an agent's if any of them is.
 - An agent's arc goes above the line and anyone else's below, unless it could cross another.
+- A ticket's name is shown in full beside its lane, up to 40 letters or more. Pointing at a longer one shows the rest.
 - The list under the diagram shows an unanswered message in full, and cuts any other to one line.
 - `--out` never overwrites the export, or a file with the very same bytes, so one that comes by standard input is safe too. A refused export leaves the old picture alone.

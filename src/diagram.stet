@@ -17,6 +17,7 @@ pub data Block { svg: Html, width: Int, height: Int }
 
 const times_height = 40
 const lane_height = 20
+const widest_lane_name = 600
 const flag_height = 24  // Room at the top for "no answer".
 
 pub fn draw(conversation: Conversation, layout: Layout) -> Block {
@@ -32,11 +33,13 @@ pub fn draw(conversation: Conversation, layout: Layout) -> Block {
   bands = place_bands(stops).map(band => draw_band(band, height))
   curves = arcs.map(arc => draw_arc(arc, line_y))
   symbols = stops.map(placed => draw_stop(placed, line_y))
+  indent = extra_gutter(lanes.keys())
   svg: Html = """
+    <g transform='translate({indent} 0)'>
     {bands}<path class='line' d='M{gutter} {line_y}H{width}'/>
-    {curves}{symbols}{draw_times(conversation, stops, times_y)}{draw_lanes(lanes, lanes_y)}
+    {curves}{symbols}{draw_times(conversation, stops, times_y)}{draw_lanes(lanes, -indent, lanes_y)}</g>
     """
-  Block { svg, width, height }
+  Block { svg, width: indent + width, height }
 }
 
 fn room(arcs: [Arc], side: Side) -> Int {
@@ -102,12 +105,20 @@ fn dots_by_ticket(conversation: Conversation, stops: [PlacedStop]) -> Map<Text, 
   lanes
 }
 
-fn draw_lanes(lanes: Map<Text, List<Int>>, top: Int) -> List<Html> {
+fn lane_name(ticket: Str) -> Text { typeset.fit("Ticket {ticket}", widest_lane_name) }
+
+// Tickets tend to differ only at their ends, so the diagram moves right to make room for the names.
+fn extra_gutter(tickets: [Text]) -> Int {
+  widest = tickets.map(ticket => typeset.width(lane_name(ticket))).max() else 0
+  max(widest - gutter, 0)
+}
+
+fn draw_lanes(lanes: Map<Text, List<Int>>, left: Int, top: Int) -> List<Html> {
   var drawn = List<Html>(), y = top + lane_height / 2
   for ticket, xs in lanes {
     dots = xs.map(x => draw_dot(x, y))
     drawn.push("""
-      <text class='small quiet' y='{y + 4}'><title>{ticket}</title>{typeset.fit("Ticket {ticket}", gutter + pitch / 2)}</text>
+      <text class='small quiet' x='{left}' y='{y + 4}'><title>{ticket}</title>{lane_name(ticket)}</text>
       <path class='lane' d='M{xs[0]} {y}H{xs[xs.size - 1]}'/>{dots}
 
       """)
