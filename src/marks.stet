@@ -29,7 +29,8 @@ pub spec fn Mark.describes(self, conversation: Conversation, stop: Stop) -> Bool
 
 pub fn Mark.of(conversation: Conversation, stop: Stop) -> Mark {
   proved require stop.end <= conversation.messages.size
-  claim (result == :unanswered) == (stop.size() == 1 and conversation.is_unanswered[stop.start])
+  claim (result == :unanswered)
+    == (stop.end == stop.start + 1 and conversation.is_unanswered[stop.start])
   claim result.describes(conversation, stop)
 
   if stop.is_fold() { return :fold }
