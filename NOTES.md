@@ -1,13 +1,14 @@
 # Notes
 
 ## Open questions about the spec
-- **What does the export look like?** The spec names no format. It's a CSV file, with a `role` column, since nothing else tells a customer from an agent or a reply from an internal note.
+- **What does the export look like?** The spec names no format. It's a CSV file, with a `role` column, since nothing else tells a customer from an agent or a reply from an internal note. Every id in `reply_to` counts as replied to, so it mustn't be an email's whole References header, which would hide forgotten questions.
 - **What is a duplicate copy?** Rows with the same id, or with the same time, sender, role and text. The exception is words that one ticket has twice, in reply to different messages, like a "Yes" to each of two questions in one minute (README.md has the exact rule). It can still be wrong both ways:
   - Words sent twice at one instant count as one message, with the links and the answers of both, if one replies to nothing, if they're in different tickets, or if their parents are alike too.
   - A renumbered copy counts twice if a merge gives it a new parent in the same ticket, or changes the links of words that were said twice.
 
   If merges keep ids, the id alone should decide, and none of this is needed.
 - **What is an answer?** An agent's public message that replies to that very message, and isn't dated before it. A reply to the customer's next message, or to a note about this one, doesn't count, and neither does an automatic reply. A false alarm costs a glance, but a missed question costs a customer. So a closing "Thanks!" is highlighted too.
+- **Is a slow answer routine?** Folding counts places on the line, and not time, so a question that waited six months for the very next message is folded. A limit on the wait would keep it in sight.
 
 ## Rules that must always hold
 1. Messages are shown in time order.
@@ -30,4 +31,4 @@
 - An agent's arc goes above the line and anyone else's below, unless it could cross another.
 - A ticket's name is shown in full beside its lane, up to 40 letters or more. Pointing at a longer one shows the rest.
 - The list under the diagram shows an unanswered message in full, and cuts any other to one line.
-- `--out` never overwrites the export, or a file with the very same bytes, so one that comes by standard input is safe too. A refused export leaves the old picture alone.
+- `--out` never overwrites the export, or a file with the very same bytes, so one that comes by standard input is safe too, unless a pipe changed it on the way. A refused export leaves the old picture alone.

@@ -43,10 +43,10 @@ It's also proved that a refused export changes no file.
 The proofs start after the CSV is read. They stop at src/placement.stet, where each mark, band and arc has its kind and its pixels, but isn't SVG yet. They don't show that a run ends, or that it can't panic.
 
 ## What's only tested
-- **Writing the SVG.** The tests generate conversations, read their pictures back, and compare them with what happened: the place and kind of each mark, band and arc, the times, the tickets, the list and the summary's counts. They also check the colors in the style sheet, and that all of it is on the page. No test opens a browser, and the widths of text are estimates.
+- **Writing the SVG.** The tests generate conversations, read their pictures back, and compare them with what happened: the place and kind of each mark, band and arc, the times, the tickets, the list and the summary's counts. They also check the colors in the style sheet, and that all of it is on the page. No test opens a browser. The widths of text are estimates, which are checked against a browser's for Latin, Greek and Cyrillic only.
 - Reading the CSV, the warnings, the exit codes, and that `--out` doesn't overwrite the export.
 - The order of messages at one instant, which routine messages are folded, and which side an arc takes when it can't cross another.
 
 When crossings can't be avoided, arcs change sides until no single move helps. That's tested too, and doesn't always leave the fewest possible.
 
-100,000 messages take about a second, or 45 seconds if each replies to a random earlier one.
+100,000 messages take about a second if replies come soon. The time grows with the square of the number of arcs that overlap, so they take 30 seconds if all reply to the first, and 45 if each replies to a random earlier one. 400 messages that each reply to every earlier one take 20 seconds.
