@@ -1,14 +1,7 @@
 # Notes
 
 ## Open questions about the spec
-- **What does the export look like?** The spec names no format. It's a CSV file, with a `role` column, since nothing else tells a customer from an agent or a reply from an internal note. Every id in `reply_to` counts as replied to, so it mustn't be an email's whole References header, which would hide forgotten questions.
-- **What is a duplicate copy?** Rows with the same id, or with the same time, sender, role and text. The exception is words that one ticket has twice, in reply to different messages, like a "Yes" to each of two questions in one minute (README.md has the exact rule). It can still be wrong both ways:
-  - Words sent twice at one instant count as one message, with the links and the answers of both, if one replies to nothing, if they're in different tickets, or if their parents are alike too.
-  - A renumbered copy counts twice if a merge gives it a new parent in the same ticket, or changes the links of words that were said twice.
-
-  If merges keep ids, the id alone should decide, and none of this is needed.
-- **What is an answer?** An agent's public message that replies to that very message, and isn't dated before it. A reply to the customer's next message, or to a note about this one, doesn't count, and neither does an automatic reply. A false alarm costs a glance, but a missed question costs a customer. So a closing "Thanks!" is highlighted too.
-- **Is a slow answer routine?** Folding counts places on the line, and not time, so a question that waited six months for the very next message is folded. A limit on the wait would keep it in sight.
+None.
 
 ## Rules that must always hold
 1. Messages are shown in time order.
@@ -17,6 +10,8 @@
 4. An unanswered message is never folded away.
 5. If the arcs can be split between the two sides without crossings, they are.
 6. An arc is drawn higher than every arc that it encloses on its side.
+7. No fold holds a slow reply, or the customer's message that waited for it.
+8. Every row of the list shows in full each of its tickets' names that has 40 letters or fewer.
 
 ## Other rules
 - Whitespace in a cell doesn't matter: each run of it is one space. Column names and roles may be in any case, but ids, senders and texts are compared exactly.
@@ -27,6 +22,7 @@
 - Among messages of the same instant, a reply comes after what it replies to. Otherwise they keep the export's order: next comes the first that isn't waiting for a parent. If replies form a loop, one of them has to go before its parent.
 - Times are read to the nanosecond, leap seconds included, and shown in UTC. The line's stops are evenly spaced, whatever the time between them.
 - A fold is three or more routine messages in a row. A message is routine if it replies or is replied to, and each of those replies comes within three places, and neither touches nor skips a note or an unanswered message. The first and last messages are never folded, and nor is one whose tickets or channels differ from those of the one before it.
+- An agent's public reply to a customer's message, or to a copy of it, is slow if it's dated more than 24 hours later, even if another reply came sooner. The hours go by the clock in UTC, so a leap second adds nothing. Those two messages are never folded, but unlike a note, they don't keep their neighbors out of a fold.
 - Sides are chosen after folding. Replies between the same two stops share one arc, which is drawn as an agent's if any of them is.
 - An agent's arc goes above the line and anyone else's below, unless it could cross another.
 - A ticket's name is shown in full beside its lane, up to 40 letters or more. Pointing at a longer one shows the rest.
