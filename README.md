@@ -24,9 +24,15 @@ It's a UTF-8 CSV file with a header. The columns may come in any order, and othe
 | `reply_to` | The id that it replies to, several with `;` between them, or nothing |
 | `ticket`, `channel`, `text` | What their names say. These columns are optional |
 
+Every id in `reply_to` counts as replied to. So it **mustn't hold an email's whole References list**, or one reply would answer every question in its thread, and hide the forgotten ones.
+
 Rows are **copies** if they share an id, or have the same time, sender, role and text, and that text isn't blank. But if two such rows in one ticket are replies with no parent in common, the words were said twice, and only those with the same parents are copies. Parents count as the same if they have the same time, sender, role and text.
 
-A customer's message is **answered** if an `agent` message that isn't dated before it replies to it, or to a copy of it.
+Merges don't always keep ids, so that rule is a guess, and it can be wrong both ways:
+- Words sent twice at one instant count as one message if one replies to nothing, if they're in different tickets, or if their parents are alike too. It gets the links and the answers of both, which can hide an unanswered one.
+- A renumbered copy counts twice if it has no text, if a merge gives it a new parent in the same ticket, or if a merge changes the links of words that were said twice.
+
+A customer's message is **answered** if an `agent` message that isn't dated before it replies to it, or to a copy of it. Only a direct reply counts, and not one to the customer's next message or to a note. So a closing "Thanks!" is red too.
 
 ## What's proved
 For any rows that were read:
