@@ -1,8 +1,10 @@
 import ./export { Row }
 import ./folds { find_stops }
+import ./layout { Layout }
+import ./picture
 import ./reading { Reading, Sample }
 import ./samples { rally, row }
-import ./viewer { Page }
+import ./viewer { Element, Page }
 
 fn transcript_of(rows: [Row]) -> Text {
   conversation = Conversation.of(rows)
@@ -90,4 +92,38 @@ test "a question after a row of dashes stays on the page" {
   for line in Page.of(transcript_of([question])).with_class("words") {
     expect line.x() + 13 * line.text.count("—") <= width
   }
+}
+
+fn page_of(rows: [Row]) -> Page {
+  conversation = Conversation.of(rows)
+  Page.of(picture.draw(conversation, Layout.of(conversation, true)))
+}
+
+fn list_on(page: Page) -> List<Page> { page.with_class("row").map(group => page.inside(group)) }
+
+// Returns the lines that name a row's channels and tickets. Its first quiet text is its time.
+fn place_lines(listed: Page) -> List<Element> { listed.with_class("quiet")[1..] }
+
+fn names_in(line: Str) -> List<Text> { line.split_text(" · ").map(name => "{name}") }
+
+fn names_shown(listed: Page) -> List<Text> {
+  place_lines(listed).flat_map(line => names_in(line.text))
+}
+
+test "each row says which tickets its message is in" {
+  page = page_of(export.parse("""
+    id,ticket,channel,time,sender,role,reply_to,text
+    a1,SUPPORT-4711,email,2027-01-04T09:00:00Z,Jo,customer,,When will an engineer come?
+    b1,SUPPORT-4790,email,2027-01-04T10:00:00Z,Jo,customer,,Can I borrow a router?
+    c1,SUPPORT-4711,email,2027-01-04T11:00:00Z,Jo,customer,,Will I be credited for the lost days?
+    c1,SUPPORT-4790,email,2027-01-04T11:00:00Z,Jo,customer,,Will I be credited for the lost days?
+    c1,BILLING-2027-00018,email,2027-01-04T11:00:00Z,Jo,customer,,Will I be credited for the lost days?
+    """))
+  expect page.with_class("quiet")[0].text
+    == "3 messages, 3 unanswered, 2 duplicates removed, 0 folded, 0 crossings"
+  expect list_on(page).map(listed => names_shown(listed).join(" ")) == [
+    "email SUPPORT-4711",
+    "email SUPPORT-4790",
+    "email SUPPORT-4711 SUPPORT-4790 BILLING-2027-00018",
+  ]
 }
