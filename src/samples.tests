@@ -47,3 +47,17 @@ pub fn rally(count: Size) -> List<Row> {
     ),
   )
 }
+
+// A ticket's or a channel's name. Names of one size differ only at their ends, as real ones do.
+pub data Name { letter: Letter, size: NameSize, ending: Letter }
+type NameSize = Int where 1 <= it <= 41
+
+pub table Letter | written: Str {
+  narrow | "i"
+  digit | "0"
+  wide | "W"
+  accented | "e\u{301}"
+  chinese | "票"
+}
+
+pub fn Name.written(self) -> Text { "{@letter.written.repeat(@size - 1)}{@ending.written}" }

@@ -3,7 +3,7 @@ import ./folds { find_stops }
 import ./layout { Layout }
 import ./picture
 import ./reading { Reading, Sample }
-import ./samples { rally, row }
+import ./samples { Letter, Name, rally, row }
 import ./viewer { Element, Page }
 
 fn transcript_of(rows: [Row]) -> Text {
@@ -102,7 +102,9 @@ fn page_of(rows: [Row]) -> Page {
 fn list_on(page: Page) -> List<Page> { page.with_class("row").map(group => page.inside(group)) }
 
 // Returns the lines that name a row's channels and tickets. Its first quiet text is its time.
-fn place_lines(listed: Page) -> List<Element> { listed.with_class("quiet")[1..] }
+fn place_lines(listed: Page) -> List<Element> {
+  listed.with_class("quiet")[1..].filter(line => not line.text.is_empty())
+}
 
 fn names_in(line: Str) -> List<Text> { line.split_text(" · ").map(name => "{name}") }
 
@@ -126,4 +128,87 @@ test "each row says which tickets its message is in" {
     "email SUPPORT-4790",
     "email SUPPORT-4711 SUPPORT-4790 BILLING-2027-00018",
   ]
+}
+
+data Place { channel: Name, ticket: Name }
+type Places = List<Place> where it.size <= 6
+
+// Returns a picture with three rows: a message and a fold that are in all the `answered` places,
+// and a question that's in all the `forgotten` ones.
+fn page_of_places(answered: [Place], forgotten: [Place]) -> Page {
+  var question = row("q", 9, :customer)
+  question.content.text = "Why? ".repeat(30)
+  page = page_of(copied_to(answered, rally(6)) + copied_to(forgotten, [question]))
+  expect page.with_class("row").map(group => group.has_class("fold")) == [false, true, false]
+  page
+}
+
+fn copied_to(places: [Place], rows: [Row]) -> List<Row> {
+  if places.is_empty() { return rows }
+  places.flat_map(place => rows.map(original => Row {
+    ..original,
+    channel: place.channel.written(),
+    ticket: place.ticket.written(),
+  }))
+}
+
+test "a row shows all its names, in full up to 40 letters, and the rest when pointed at" (
+  answered: Places,
+  forgotten: Places,
+) {
+  expect_all_names(answered, forgotten)
+}
+
+test "it's the 41st letter of a name that's cut, however wide the letters are" {
+  letter = each(Letter.all)
+  name = Name { letter, size: each(40, 41), ending: letter }
+  places = [Place { channel: name, ticket: name }]
+  expect_all_names(places, places)
+}
+
+fn expect_all_names(answered: [Place], forgotten: [Place]) {
+  for at, listed in list_on(page_of_places(answered, forgotten)) {
+    places = if at < 2 { answered } else { forgotten }
+    names = Map.of(places, place => (place.channel.written(), place.channel)).values()
+      + Map.of(places, place => (place.ticket.written(), place.ticket)).values()
+    var passed = 0
+    for line in place_lines(listed) {
+      for shown in names_in(line.text) {
+        name = names[passed]
+        if name.size <= 40 {
+          expect shown == name.written()
+        } else {
+          expect shown == "{name.letter.written.repeat(40)}…"
+          expect names_in(listed.inside(line).named("title")[0].text).has(name.written())
+        }
+
+        passed += 1
+      }
+    }
+
+    expect passed == names.size
+  }
+}
+
+// Returns the left, top, right and bottom of a line of 13px text.
+fn box_of(text: Element) -> (Int, Int, Int, Int) {
+  (text.x(), text.y() - 12, text.x() + typeset.width(text.text), text.y() + 3)
+}
+
+test "whatever its names, a row's text stays on its stripe and the page, and overlaps no other" (
+  answered: Places,
+  forgotten: Places,
+) {
+  page = page_of_places(answered, forgotten)
+  paper = page.with_class("paper")[0]
+  var boxes = List<(Int, Int, Int, Int)>()
+  for listed in list_on(page) {
+    stripe = listed.with_class("stripe")[0]
+    for text in listed.named("text") {
+      (left, top, right, bottom) = box_of(text)
+      expect [stripe, paper].all(area => area.covers(left, top) and area.covers(right, bottom))
+      expect boxes.all(((l, t, r, b)) => r < left or right < l or b < top or bottom < t)
+      boxes.push((left, top, right, bottom))
+    }
+  }
 }
