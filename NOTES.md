@@ -27,4 +27,5 @@ None.
 - An agent's arc goes above the line and anyone else's below, unless it could cross another.
 - A ticket's name is shown in full beside its lane, up to 40 letters or more. Pointing at a longer one shows the rest.
 - The list under the diagram shows an unanswered message in full, and cuts any other to one line.
+- Each row of the list, a fold's too, names all of its channels and then all of its tickets, on as many lines as they need. A name is cut after 40 letters, counted as a reader sees them, and pointing at it shows the rest. It's never split over lines, so the list gets wider if one name needs that. No text overlaps other text or leaves the page.
 - `--out` never overwrites the export, or a file with the very same bytes, so one that comes by standard input is safe too, unless a pipe changed it on the way. A refused export leaves the old picture alone.

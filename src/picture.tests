@@ -54,7 +54,7 @@ test "the title names each customer once, and nobody else" {
 }
 
 test "no text from the export becomes markup" (noise: Text) {
-  hostile = "<script>]]>&'\"\u{1}\u{ffff}{noise}"
+  hostile = "<script>]]>&'\"\u{1}\u{ffff}{noise}".repeat(each(1, 3))  // A long name has a tooltip.
   var question = row("q", 1, :customer, hostile, ticket: hostile)
   (question.content.sender, question.content.text, question.channel) = (hostile, hostile, hostile)
   svg = svg_of([question])

@@ -53,11 +53,11 @@ pub data Name { letter: Letter, size: NameSize, ending: Letter }
 type NameSize = Int where 1 <= it <= 41
 
 pub table Letter | written: Str {
-  narrow | "i"
-  digit | "0"
-  wide | "W"
-  accented | "e\u{301}"
-  chinese | "票"
+  narrow         | "i"
+  digit          | "0"
+  wide           | "W"
+  accented       | "e\u{301}"
+  chinese        | "票"
 }
 
 pub fn Name.written(self) -> Text { "{@letter.written.repeat(@size - 1)}{@ending.written}" }

@@ -5,10 +5,10 @@ import ./conversation { Conversation }
 import ./diagram { Block }
 import ./folds { Stop }
 import ./marks { Mark, caption }
-import ./typeset { fit, wrap }
+import ./typeset { fit, shorten_name, wrap }
 import ./wording
 
-pub const width = 1040
+pub const width = 1040  // Unless a name needs more room.
 const row_height = 28
 const line_height = 18
 
@@ -18,7 +18,10 @@ const sender_x = 168
 const place_x = 330
 const text_x = 480
 const column_gap = 12
+const place_room = text_x - place_x - column_gap
 const text_room = width - text_x - column_gap
+
+const name_separator = " · "
 
 // The cells of one row. `remarks` are the program's own words, and `lines` the sender's.
 data Entry { sender: Text, lines: List<Text>, remarks: List<Text> }
@@ -27,20 +30,37 @@ pub fn draw(conversation: Conversation, stops: [Stop]) -> Block {
   proved require stops.all(stop => stop.end <= conversation.messages.size)
 
   instead = replies_instead(conversation)
+  places = stops.map(stop => place_names(conversation, stop))
+  extra = extra_room(places)
   var rows = List<Html>(), y = 0
-  for stop in stops {
+  for at, stop in stops {
     entry = if stop.is_fold() {
       fold_entry(conversation, stop)
     } else {
       message_entry(conversation, stop.start, instead[stop.start])
     }
 
-    height = row_height + line_height * max(entry.lines.size + entry.remarks.size - 1, 0)
-    rows.push("<g transform='translate(0 {y})'>{draw_row(conversation, stop, entry, height)}</g>\n")
-    y += height
+    drawn = draw_row(conversation, stop, entry, places[at], extra)
+    rows.push("<g transform='translate(0 {y})'>{drawn.svg}</g>\n")
+    y += drawn.height
   }
 
-  Block { svg: Html.join(rows), width, height: y }
+  Block { svg: Html.join(rows), width: width + extra, height: y }
+}
+
+// The messages of a fold are all in the same channels and tickets.
+fn place_names(conversation: Conversation, stop: Stop) -> List<Text> {
+  first = conversation.messages[stop.start]
+  first.channels().keys() + first.tickets().keys()
+}
+
+// A name is never split over lines, so that it can be searched for and copied. If one is wider than
+// its column, the words of every row move right by this much.
+fn extra_room(places: [List<Text>]) -> Int {
+  var names = Set<Text>()
+  for place in places { names.extend(place) }
+  widest = names.map(name => typeset.width(shorten_name(name))).max() else 0
+  max(widest - place_room, 0)
 }
 
 // An unanswered message is shown in full, since the question may be at its very end.
@@ -92,31 +112,69 @@ fn replies_instead(conversation: Conversation) -> List<Set<Text>> {
 }
 
 // Pointing at a row shows what had to be cut short.
-fn draw_row(conversation: Conversation, stop: Stop, entry: Entry, height: Int) -> Html {
+fn draw_row(
+  conversation: Conversation,
+  stop: Stop,
+  entry: Entry,
+  names: [Text],
+  extra: Int,
+) -> Block {
   proved require stop.end <= conversation.messages.size
 
   mark = Mark.of(conversation, stop)
-  first = conversation.messages[stop.start]
-  sent = first.content.time.second
-  place = (first.channels().keys() + first.tickets().keys()).join(" · ")
+  sent = conversation.messages[stop.start].content.time.second
   tooltip = conversation.messages[stop.start..stop.end]
     .map(message => "{message.content.sender} ({message.copies[0].id}): {message.content.text}")
     .join("\n")
-  var texts = List<Html>()
-  for line in entry.lines { texts.push(draw_line("words", texts.size, line)) }
-  for remark in entry.remarks { texts.push(draw_line("remark", texts.size, remark)) }
+  var place = List<Html>(), texts = List<Html>()
+  for line in wrap_names(names, place_room + extra) { place.push(draw_names(place.size, line)) }
+  for line in entry.lines {
+    texts.push(draw_line("words", text_x + extra, texts.size, line))
+  }
 
-  """
+  for line in entry.remarks {
+    texts.push(draw_line("remark", text_x + extra, texts.size, line))
+  }
+
+  height = row_height + line_height * max(max(place.size, texts.size) - 1, 0)
+  svg: Html = """
     <g class='row {mark.name}'><title>{tooltip}</title>
-    <rect class='stripe' width='{width}' height='{height - 1}' rx='4'/>
+    <rect class='stripe' width='{width + extra}' height='{height - 1}' rx='4'/>
     <g transform='translate(22 14) scale(0.72)'>{mark.draw(caption(stop))}</g>
     <text class='quiet' x='{time_x}' y='18'>{time.date(sent)} {wording.clock(sent)}</text>
     <text x='{sender_x}' y='18'>{fit(entry.sender, place_x - sender_x - column_gap)}</text>
-    <text class='quiet' x='{place_x}' y='18'>{fit(place, text_x - place_x - column_gap)}</text>
-    {texts}</g>
+    {place}{texts}</g>
     """
+  Block { svg, width: width + extra, height }
 }
 
-fn draw_line(class: Str, number: Int, text: Str) -> Html {
-  "<text class='{class}' x='{text_x}' y='{18 + number * line_height}'>{text}</text>\n"
+// Puts as many names on each line as fit.
+fn wrap_names(names: [Text], room: Int) -> List<List<Text>> {
+  var lines = List<List<Text>>(), used = 0
+  for name in names {
+    needed = typeset.width(shorten_name(name))
+    if lines.is_empty() or used + needed > room {
+      lines.push([])
+      used = 0
+    }
+
+    lines[lines.size - 1].push(name)
+    used += needed + typeset.width(name_separator)
+  }
+
+  lines
 }
+
+// A line's own tooltip hides the row's, so it has one only if a name was cut.
+fn draw_names(number: Int, names: [Text]) -> Html {
+  full = names.join(name_separator)
+  shown = names.map(name => shorten_name(name)).join(name_separator)
+  tooltip: Html = if shown == full { "" } else { "<title>{full}</title>" }
+  "<text class='quiet' x='{place_x}' y='{baseline(number)}'>{tooltip}{shown}</text>\n"
+}
+
+fn draw_line(class: Str, x: Int, number: Int, text: Str) -> Html {
+  "<text class='{class}' x='{x}' y='{baseline(number)}'>{text}</text>\n"
+}
+
+fn baseline(number: Int) -> Int { 18 + number * line_height }

@@ -39,6 +39,14 @@ pub fn fit(text: Str, room: Int) -> Text {
   "{kept}…"
 }
 
+const longest_name = 40
+
+// Tickets tend to differ only at their ends, so a name is cut by its letters, and not by its width.
+pub fn shorten_name(name: Str) -> Text {
+  kept = unicode.first_graphemes(name, longest_name)
+  if kept == name { name } else { "{kept}…" }
+}
+
 // Breaks at spaces, and within a word that's too long for a line, as a link or Chinese text may be.
 pub fn wrap(text: Str, room: Int) -> List<Text> {
   var lines = List<Text>(), line = "", used = 0
