@@ -222,6 +222,11 @@ test "two tickets with one prefix have different names" {
     == ["Ticket SUPPORT-4711", "Ticket SUPPORT-4790"]
 }
 
+test "a ticket of 40 wide letters is named in full" {
+  ticket = each("W", "票").repeat(40)
+  expect lane_names(page_of_tickets([ticket]))[0].text == "Ticket {ticket}"
+}
+
 type PrefixSize = Int where 0 <= it <= 35
 
 test "a ticket is named in full, on the page and left of the line" (sizes: List<PrefixSize>) {
