@@ -1,7 +1,7 @@
 import ./export { Role }
 import ./picture
 import ./reading { Reading, Sample, SeenArc, mark_reach }
-import ./samples { rally, row }
+import ./samples { Name, rally, row }
 import ./viewer { Element, Page }
 
 test "a merged message has a dot in each of its tickets, and each day is named once" {
@@ -231,7 +231,15 @@ type PrefixSize = Int where 0 <= it <= 35
 
 test "a ticket is named in full, on the page and left of the line" (sizes: List<PrefixSize>) {
   letter = each("W", "i", "0")
-  tickets = List.filled_by(sizes.size, at => "{letter.repeat(sizes[at])}{at}")
+  expect_named_in_full(List.filled_by(sizes.size, at => "{letter.repeat(sizes[at])}{at}"))
+}
+
+test "a lane names any ticket of up to 40 letters in full" (names: List<Name>) {
+  tickets = names.filter(name => name.size <= 40).map(name => name.written())
+  expect_named_in_full(Set.of(tickets).keys())
+}
+
+fn expect_named_in_full(tickets: [Text]) {
   page = page_of_tickets(tickets)
   names = lane_names(page)
   expect names.map(name => name.text) == tickets.map(ticket => "Ticket {ticket}")
