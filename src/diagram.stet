@@ -105,7 +105,10 @@ fn dots_by_ticket(conversation: Conversation, stops: [PlacedStop]) -> Map<Text, 
   lanes
 }
 
-fn lane_name(ticket: Str) -> Text { typeset.fit("Ticket {ticket}", widest_lane_name) }
+fn lane_name(ticket: Str) -> Text {
+  name = "Ticket {ticket}"
+  if typeset.is_long_name(ticket) { typeset.fit(name, widest_lane_name) } else { name }
+}
 
 // Tickets tend to differ only at their ends, so the diagram moves right to make room for the names.
 fn extra_gutter(tickets: [Text]) -> Int {

@@ -41,10 +41,11 @@ pub fn fit(text: Str, room: Int) -> Text {
 
 const longest_name = 40
 
-// Tickets tend to differ only at their ends, so a name is cut by its letters, and not by its width.
+// Tickets tend to differ only at their ends, so only a long name may be cut, and not a wide one.
+pub fn is_long_name(name: Str) -> Bool { unicode.grapheme_count(name) > longest_name }
+
 pub fn shorten_name(name: Str) -> Text {
-  kept = unicode.first_graphemes(name, longest_name)
-  if kept == name { name } else { "{kept}…" }
+  if is_long_name(name) { "{unicode.first_graphemes(name, longest_name)}…" } else { name }
 }
 
 // Breaks at spaces, and within a word that's too long for a line, as a link or Chinese text may be.
