@@ -34,12 +34,15 @@ Merges don't always keep ids, so that rule is a guess, and it can be wrong both 
 
 A customer's message is **answered** if an `agent` message that isn't dated before it replies to it, or to a copy of it. Only a direct reply counts, and not one to the customer's next message or to a note. So a closing "Thanks!" is red too.
 
+An answer is **slow** if it's dated more than 24 hours after that message, even if another came sooner. Neither it nor the message is folded. The message still counts as answered, and isn't red.
+
 ## What's proved
 For any rows that were read:
 - Every row is in exactly one message, along with all of its copies and nothing else. Those rows are refused exactly when one id names two different messages.
 - Every message has one place on the line, and none is to the left of an earlier one.
 - A customer's message has the "never answered" mark, and stands in a "no answer" band, exactly when it has no answer, as defined above. So a note never counts as one. No other message stands in a band, and each has its own role's mark or is in a fold.
 - A fold never holds an unanswered message, a note, or the first or last message.
+- A fold never holds a slow answer, or the message that waited for it. They have the usual agent's and customer's marks.
 - Each reply has one arc between its place and its parent's, unless both are in the same fold, and there are no other arcs. An arc has the role of a reply that it stands for, and is an agent's if any of them is.
 - If those arcs can be split between the two sides without crossings, they are. The count of crossings is 0 exactly when there are none.
 - An arc is higher than each arc that it encloses on its side.

@@ -1,7 +1,7 @@
 // Folds routine back-and-forth, so that what went wrong stands out.
 import ./conversation { Conversation }
 import ./messages { Message }
-import ./replies { Link }
+import ./replies { Link, replies_to }
 
 // One place on the line. It holds the messages start..end, and is a fold if that's more than one.
 pub data Stop { start: Size, end: Size } where start < end
@@ -15,6 +15,9 @@ const smallest_fold = 3
 
 // A reply is prompt if it's at most this many places after what it replies to.
 const prompt_reach = 3
+
+// An answer that takes any longer is slow.
+const longest_wait = 24h
 
 // Says that the stops hold each of the messages once, in order.
 pub spec fn covers(stops: [Stop], count: Int) -> Bool {
@@ -50,6 +53,23 @@ pub spec fn hides_no_note_or_end(fold: Stop, messages: [Message]) -> Bool {
     and every at in fold.start..fold.end { messages[at].content.role != :note }
 }
 
+pub spec fn answers_slowly(reply: Message, question: Message) -> Bool {
+  (asked, replied) = (question.content.time, reply.content.time)
+  wait = replied.second - asked.second
+  question.content.role == :customer
+    and reply.content.role == :agent
+    and replies_to(reply, question)
+    and (wait > 24h or (wait == 24h and replied.nanos > asked.nanos))
+}
+
+pub spec fn hides_no_slow_answer(fold: Stop, messages: [Message]) -> Bool {
+  every r, reply in messages {
+    every q, question in messages {
+      if answers_slowly(reply, question) { not fold.holds(r) and not fold.holds(q) }
+    }
+  }
+}
+
 pub fn find_stops(conversation: Conversation, should_fold: Bool) -> List<Stop> {
   claim covers(result, conversation.messages.size)
 
@@ -61,6 +81,7 @@ pub fn find_stops(conversation: Conversation, should_fold: Bool) -> List<Stop> {
       should_fold
         and stop.end >= stop.start + 3
         and hides_no_note_or_end(stop, conversation.messages)
+        and hides_no_slow_answer(stop, conversation.messages)
     }
   }
 
@@ -96,13 +117,25 @@ fn find_routine(conversation: Conversation) -> List<Bool> {
     }
   }
 
+  claim every r, reply in conversation.messages {
+    every q, question in conversation.messages {
+      if answers_slowly(reply, question) { not result[r] and not result[q] }
+    }
+  }
+
   messages = conversation.messages
   var is_linked = List.filled(messages.size, false)
   var has_odd_link = List.filled(messages.size, false)
-  for link in conversation.links {
-    for at in [link.parent, link.reply] {
-      is_linked[at] = true
-      if not is_routine_link(conversation, link) { has_odd_link[at] = true }
+  for done, link in conversation.links {
+    invariant every seen in conversation.links[..done] {
+      if answers_slowly(messages[seen.reply], messages[seen.parent]) {
+        has_odd_link[seen.parent] and has_odd_link[seen.reply]
+      }
+    }
+
+    (is_linked[link.parent], is_linked[link.reply]) = (true, true)
+    if not is_routine_link(conversation, link) {
+      (has_odd_link[link.parent], has_odd_link[link.reply]) = (true, true)
     }
   }
 
@@ -115,14 +148,25 @@ fn find_routine(conversation: Conversation) -> List<Bool> {
   })
 }
 
-// A routine reply is prompt, and neither touches nor skips a message that stands out.
+// A routine reply is prompt, isn't a slow answer, and neither touches nor skips a message that
+// stands out.
 fn is_routine_link(conversation: Conversation, link: Link) -> Bool {
   if not (0 < link.reply - link.parent <= prompt_reach) { return false }
+  if is_slow_answer(conversation, link) { return false }
   for at in link.parent..=link.reply {
     if stands_out(conversation, at) { return false }
   }
 
   true
+}
+
+// Only the customer's wait matters, since a customer may take days to write back.
+fn is_slow_answer(conversation: Conversation, link: Link) -> Bool {
+  question = conversation.messages[link.parent].content
+  reply = conversation.messages[link.reply].content
+  question.role == :customer
+    and reply.role == :agent
+    and reply.time.is_later_by_more_than(longest_wait, question.time)
 }
 
 fn stands_out(conversation: Conversation, at: Size) -> Bool {

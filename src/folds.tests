@@ -1,4 +1,5 @@
-import ./export { Row }
+import ./export { Role, Row }
+import ./instant { Instant }
 import ./reading { Reading, Sample }
 import ./samples { rally, row }
 import ./stories { Scene, Story }
@@ -62,6 +63,70 @@ test "a move to another ticket or channel stays in sight" {
   expect sizes(rows) == [1, 3, 1, 4, 1]
 }
 
+// Returns a rally in which the message at `late` comes `wait` after the one before it.
+fn delayed_rally(count: Size, late: Size, wait: Duration) -> List<Row> {
+  var rows = rally(count)
+  for edit later in rows[late..] { later.content.time.second += wait - 1m }
+  rows
+}
+
+test "an answer is slow after more than 24 hours, and stays in sight with its question" {
+  rows = delayed_rally(6, 3, each(24h + 1s, 24h * 181))
+  expect sizes(rows) == [1, 1, 1, 1, 1, 1]
+  expect not Conversation.of(rows).is_unanswered.has(true)
+  expect sizes(delayed_rally(6, 3, 24h)) == [1, 4, 1]
+}
+
+// Says whether anything is folded in a rally whose middle question and answer have these times.
+fn is_folded(asked: Str, replied: Str) -> Bool {
+  var rows = rally(6)
+  for at in 0..6 {
+    rows[at].content.time =
+      Instant.parse(if at < 3 { asked } else { replied }) else panic("it's a time")
+  }
+
+  sizes(rows).size < 6
+}
+
+test is_folded {
+  "2027-01-04T09:20:00Z", "2027-01-05T10:20:00+01:00"      => true
+  "2027-01-04T09:20:00Z", "2027-01-05T04:20:01-05:00"      => false
+  "2027-01-04T09:20:00Z", "2027-01-05T09:20:00.000000001Z" => false
+  "2027-01-04T09:20:00.5Z", "2027-01-05T09:20:00.5Z"       => true
+  "2027-01-04T09:20:00.9Z", "2027-01-05T09:20:01.1Z"       => false
+  "2027-01-04T09:20:00.1Z", "2027-01-05T09:19:59.9Z"       => true
+  "2016-12-31T12:00:00Z", "2017-01-01T12:00:00Z"           => true
+  "2016-12-30T23:59:59.9Z", "2016-12-31T23:59:60Z"         => false
+  "2016-12-31T23:59:60.5Z", "2017-01-02T00:00:00Z"         => false
+  "0001-01-01T00:00:00Z", "9999-12-31T00:00:00Z"           => false
+}
+
+test "the messages around a slow answer are still folded" {
+  expect sizes(delayed_rally(12, 5, 72h)) == [1, 3, 1, 1, 5, 1]
+}
+
+test "an answer is slow even if another came sooner" {
+  var rows = delayed_rally(8, 3, 72h)
+  rows.push(row("looking", 3, :agent, "m2"))
+  expect sizes(rows) == [1, 1, 1, 1, 1, 3, 1]
+}
+
+test "an answer to a copy of the question can be slow" {
+  var rows = delayed_rally(6, 3, 72h)
+  rows[3].replies_to = ["x"]
+  for id in ["x", "y"] { rows.push(Row { ..rows[2], id, replies_to: [] }) }
+  expect sizes(rows) == [1, 1, 1, 1, 1, 1]
+}
+
+test "a customer may take days to write back" {
+  expect sizes(delayed_rally(6, 2, 24h * 7)) == [1, 4, 1]
+}
+
+test "a late follow-up or automatic reply isn't a slow answer" {
+  (role, parent) = each((Role.auto, "m2"), (Role.agent, "m3"))
+  expect sizes(delayed_rally(6, 4, 72h) + [row("late", 48 * 60, role, parent)]) == [1, 5, 1]
+}
+
 test "a fold holds no note and nothing unanswered" (scenes: List<Scene>) {
   story = Story.of(scenes)
   conversation = Conversation.of(story.rows)
@@ -88,6 +153,7 @@ fn may_be_folded(story: Story, order: [Int], at: Int) -> Bool {
     and not replies.is_empty()
     and replies.all(((parent, reply)) => {
       parent < reply <= parent + 3
+        and not story.is_slow(order[reply], order[parent])
         and order[parent..reply + 1].all(number => is_ordinary(story, number))
     })
 }

@@ -16,3 +16,8 @@ pub fn Instant.parse(text: Str) -> Instant? {
   leap = if text["yyyy-mm-ddThh:mm:".size..].starts_with("60") { 1 } else { 0 }
   Instant { second: Moment.from_seconds(seconds - leap), nanos: nanos + leap * nanos_per_second }
 }
+
+// This goes by the clock, so a leap second between the two adds nothing.
+pub fn Instant.is_later_by_more_than(self, wait: Duration, earlier: Instant) -> Bool {
+  (@second - earlier.second, @nanos) > (wait, earlier.nanos)
+}

@@ -1,7 +1,9 @@
 // Everything that the picture shows, before it's given pixels.
 import ./conversation { Conversation }
 import ./export { Role }
-import ./folds { Stop, covers, find_stops, folds_none_of, hides_no_note_or_end }
+import ./folds {
+  Stop, covers, find_stops, folds_none_of, hides_no_note_or_end, hides_no_slow_answer,
+}
 import ./heights { are_nested, choose_levels }
 import ./replies { Link }
 import ./sides { choose_sides, count_crossings, has_no_crossings }
@@ -64,7 +66,10 @@ pub spec fn Layout.is_for(self, conversation: Conversation) -> Bool {
   covers(@stops, conversation.messages.size)
     and folds_none_of(@stops, conversation.is_unanswered)
     and (every stop in @stops {
-      if stop.end > stop.start + 1 { hides_no_note_or_end(stop, conversation.messages) }
+      if stop.end > stop.start + 1 {
+        hides_no_note_or_end(stop, conversation.messages)
+          and hides_no_slow_answer(stop, conversation.messages)
+      }
     })
     and @every_arc_is_a_reply(conversation)
     and @every_reply_has_an_arc(conversation)

@@ -2,7 +2,7 @@
 // sees, so they're claimed again here, of the very numbers that go into the SVG.
 import ./conversation { Conversation }
 import ./export { Role }
-import ./folds { Stop, are_in_order }
+import ./folds { Stop, answers_slowly, are_in_order }
 import ./layout { Layout, has_role, is_within_a_fold }
 import ./marks { Mark }
 import ./replies { Link }
@@ -50,6 +50,18 @@ pub fn place_stops(conversation: Conversation, layout: Layout) -> List<PlacedSto
   claim every placed in result {
     every at in placed.stop.start..placed.stop.end {
       conversation.is_unanswered[at] == (placed.mark == :unanswered)
+    }
+  }
+
+  // A customer who was kept waiting is in sight and isn't red, and the slow answer is in sight too.
+  claim every r, reply in conversation.messages {
+    every q, question in conversation.messages {
+      every placed in result {
+        if answers_slowly(reply, question) {
+          (if placed.stop.holds(q) { placed.mark == :customer })
+            and (if placed.stop.holds(r) { placed.mark == :agent })
+        }
+      }
     }
   }
 

@@ -7,8 +7,9 @@ import ./export { Content, Role, Row }
 import ./instant { Instant }
 
 // Random steps are seldom routine, so a story also has exchanges, in which the customer and an
-// agent take turns to reply to the message before.
-pub type Scene = message(Step) | exchange(Turns)
+// agent take turns to reply to the message before. A delay is an exchange with a wait before its
+// middle answer.
+pub type Scene = message(Step) | exchange(Turns) | delay(Wait)
 type Turns = Int where 1 <= it <= 7
 
 pub data Step {
@@ -29,6 +30,8 @@ pub table Wait | minutes: Int {
   no_time      | 0
   a_minute     | 1
   hours        | 700
+  a_day        | 1440
+  over_a_day   | 1441
 }
 
 pub type Length = short | blank | long
@@ -76,6 +79,9 @@ fn steps_of(scene: Scene) -> List<Step> {
       role: if turn % 2 == 0 { :customer } else { :agent },
       targets: [:previous],
     })
+    :delay(wait) => steps_of(:exchange(3))
+      + [Step { role: :agent, targets: [:previous], wait }]
+      + steps_of(:exchange(2))
   }
 }
 
@@ -161,6 +167,11 @@ pub fn Story.is_unanswered(self, number: Int) -> Bool {
   asked.role == :customer and not @sent.any(reply => {
     reply.parents.has(number) and reply.content.role == :agent and reply.content.time >= asked.time
   })
+}
+
+pub fn Story.is_slow(self, reply: Int, parent: Int) -> Bool {
+  (asked, answer) = (@sent[parent].content, @sent[reply].content)
+  asked.role == :customer and answer.role == :agent and answer.time.second > asked.time.second + 24h
 }
 
 // Says whether a chain of replies, all of one instant, leads from a message back to another.
