@@ -92,11 +92,7 @@ pub fn find_stops(conversation: Conversation, should_fold: Bool) -> List<Stop> {
     invariant covers(stops, start) and 0 <= start <= is_routine.size
 
     var end = start
-    while should_fold and end < is_routine.size and is_routine[end] {
-      invariant every at in start..end { is_routine[at] }
-
-      end += 1
-    }
+    while should_fold and end < is_routine.size and is_routine[end] { end += 1 }
 
     if end - start < smallest_fold { end = start + 1 }
     stops.push(Stop { start, end })
