@@ -212,3 +212,10 @@ test "whatever its names, a row's text stays on its stripe and the page, and ove
     }
   }
 }
+
+test "a name in wide Arabic letters ends before the message's words begin" {
+  listed = list_on(page_of([row("q", 1, :customer, ticket: "\u{634}".repeat(40))]))[0]
+
+  // In Chromium, that name is 468 pixels wide.
+  expect place_lines(listed)[0].x() + 468 < listed.with_class("words")[0].x()
+}
