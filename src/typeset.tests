@@ -32,8 +32,27 @@ const measured: List<(Int, Text)> = [
   (14, "@ЉЊЮ№"),
 ]
 
+// The widest of the other letters and signs up to U+FFFF, for which Chromium may fall back on
+// DejaVu Sans.
+const measured_others: List<(Int, Text)> = [
+  (12, "ƠƯǽɶʩͲϠϺѦѰѱѹҗҠҥҧҨӂӍӝӸԃԅԖԗԡԣԹԽԾ\u{6a9}\u{6ab}\u{6af}\u{6b0}\u{6b1}\u{6b2}\u{6b3}"),
+  (12, "\u{6b4}"),
+  (13, "ƕƜƢǊǋǢǣǼȸȹɯɰɱϢѠѤѸѺѾҴҼҾӔӕԄԉԋԕԙԜախպտփ\u{60a}\u{628}\u{62a}\u{62b}\u{637}\u{638}"),
+  (13, "\u{66e}\u{679}\u{67a}\u{67b}\u{67c}\u{67d}\u{67e}\u{67f}\u{680}\u{69f}\u{7d8}"),
+  (14, "ʣʤʥѩѬѽҤԂԈԘ\u{641}\u{6a1}\u{6a2}\u{6a3}\u{6a4}\u{6a5}\u{6a6}\u{6aa}"),
+  (15, "ǶҖҦӁӜԊԠԢᐫᐮᓦᓨᔝᔞᔟᔠᔡᔢᔣᔤᚄᚉᚓᚙἪἫὊὋὪὫᾚᾛᾪᾫ₧℃ⅦⅫ⌤⌥⌧⎇◯⚣⬤ⱲꙔꜶ"),
+  (16, "ǆǳѨѼԔ\u{633}\u{634}\u{635}\u{636}\u{69a}\u{69b}\u{69c}\u{69d}\u{69e}ᚎᚘ℻ⅷ⚤⟴ꙌꙦꜴꟿﬓﬔ"),
+  (16, "ﬕﬖ\u{feb1}\u{feb5}\u{feb9}\u{feba}\u{febd}\u{febe}"),
+  (17, "ǅǲᖎᖏᖐᖓᖔ₯ↀↂ⏭⏮⏯⏱⏲⏸⏹⏺Ⓜ☎☏☝⛈⛏⛑⛓⛩⛰⛱⛴⛷⛸⛹✌✍⟚⟛Ꜳ\u{feb2}\u{feb6}"),
+  (18, "ᙰᙳᙴᚅᚊᚏᚔ⅒Ⅷ⨌ꙬꚘꝎ"),
+  (19, "ǄǱ⋘⋙⌦⌨⌫⎲⎳⟝⟞⟵⟶⟷⟸⟹⟺⟻⟼⟽⟾⟿⬳"),
+  (20, "ﬗ"),
+  (22, "ᙱᙲᙵᙶ"),
+  (23, "‱"),
+]
+
 test "no letter is wider in a browser than its estimate" {
-  for (pixels, letters) in measured {
+  for (pixels, letters) in measured + measured_others {
     expect letters.char_list().filter(letter => width("{letter}") < pixels) == []
   }
 }
