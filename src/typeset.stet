@@ -15,6 +15,18 @@ fn letter_width(letter: Str) -> Int {
     'Ђ' | 'Љ' | 'Њ' | 'Ћ' | 'Ж' | 'Ш' | 'Щ' | 'Ы' | 'Ю' | 'љ' => 14
     'A'..='Z' | '&' => 10
     '\u{0}'..='\u{7f}' => 8
+    'Ǆ'..='ǌ' | 'Ǳ'..='Ƕ' => 19                                // Two letters in one.
+    'ƕ'..='Ư' | 'Ǣ'..='ǽ' | 'ȸ'..='ʩ' | 'Ͳ' | 'Ϡ'..='Ϻ' => 14  // Rarer Latin and Greek.
+    'Ἢ' | 'Ἣ' | 'Ὂ' | 'Ὃ' | 'Ὢ' | 'Ὣ' | 'ᾚ' | 'ᾛ' | 'ᾪ' | 'ᾫ' | 'Ⱳ' => 15
+    'Ѡ'..='ԣ' => 16                                      // Rarer Cyrillic.
+    'Թ'..='Ծ' | 'ա' | 'խ' | 'պ' | 'տ' | 'փ' => 13        // Wide Armenian.
+    '\u{633}'..='\u{636}' | '\u{69a}'..='\u{6b4}' => 16  // The widest Arabic.
+    '\u{60a}' | '\u{628}' | '\u{62a}' | '\u{62b}' | '\u{637}' | '\u{638}' | '\u{641}' => 14
+    '\u{66e}' | '\u{679}'..='\u{680}' | '\u{7d8}' => 13
+    '\u{1400}'..='\u{169f}' => 22  // Canadian syllabics and Ogham.
+    '‱' | '⅒' | 'Ⅶ'..='ↂ' | '⋘'..='⏺' | '⟚'..='⟿' | '⨌' | '⬤'..='⬳' => 23
+    '₧' | '₯' | '℃' | '℻' | 'Ⓜ' | '◯'..='✍' => 17
+    '\u{a640}'..='\u{a7ff}' | '\u{fb13}'..='\u{fb17}' | '\u{feb1}'..='\u{febe}' => 20  // Old forms.
     '\u{80}'..='\u{7ff}' => 11  // Accents, Greek, Cyrillic, Hebrew and Arabic.
     else => 14
   }
