@@ -1,6 +1,6 @@
 # Support Conversation Arcs
 
-`arcs` reads a help desk's export and draws it as an SVG. A customer's messages stand on one line, with replies as arcs above and below it. Copies from merged tickets are removed, routine back-and-forth is folded, and the messages that nobody answered are red. Under the line are each message's time, tickets and words. In a browser, point at a row to read a message that was cut short or folded.
+`arcs` reads a help desk's export and draws it as an SVG. A customer's messages stand on one line, with replies as arcs above and below it. Copies from merged tickets are removed, routine back-and-forth is folded, and the messages that nobody answered are red. Under the line are each message's time, channels, tickets and words. In a browser, point at a row to read a message that was cut short or folded, and at a name of more than 40 letters to read the rest of it.
 
     stet build
     tmp/main examples/complaint.csv -o tmp/complaint.svg
@@ -52,7 +52,8 @@ It's also proved that a refused export changes no file.
 The proofs start after the CSV is read. They stop at src/placement.stet, where each mark, band and arc has its kind and its pixels, but isn't SVG yet. They don't show that a run ends, or that it can't panic.
 
 ## What's only tested
-- **Writing the SVG.** The tests generate conversations, read their pictures back, and compare them with what happened: the place and kind of each mark, band and arc, the times, the tickets, the list and the summary's counts. They also check the colors in the style sheet, and that all of it is on the page. No test opens a browser. The widths of text are estimates, which are checked against a browser's for Latin, Greek and Cyrillic only.
+- **Writing the SVG.** The tests generate conversations, read their pictures back, and compare them with what happened: the place and kind of each mark, band and arc, the times, the tickets, the list and the summary's counts. They also check the colors in the style sheet, and that all of it is on the page. No test opens a browser. The widths of text are estimates, which are checked against Chromium's for common Latin, Greek and Cyrillic, and for the widest other letters of Liberation Sans and DejaVu Sans. Those have no Indic, Thai or East Asian letters, so such text, or a wider font, could still overlap.
+- That each row of the list names all of its channels and tickets, in full up to 40 letters, and that none of its text overlaps.
 - Reading the CSV, the warnings, the exit codes, and that `--out` doesn't overwrite the export.
 - The order of messages at one instant, which routine messages are folded, and which side an arc takes when it can't cross another.
 
