@@ -1,17 +1,20 @@
 # Notes
 
 ## Open questions about the spec
-None.
+1. Should `--chat ""` name the rows that have no channel? For now it names none and gets the warning, so that an unset shell variable can't clear a red message. So an export with no `channel` column can't be read as chat.
 
 ## Rules that must always hold
 1. Messages are shown in time order.
 2. Each distinct message is counted once: none is lost, and no copy is counted again.
-3. A customer's message is highlighted exactly when no agent answered it. An internal note never counts as an answer.
-4. An unanswered message is never folded away.
+3. A customer's message is highlighted exactly when it has no answer, stated or guessed, and isn't a sign-off. An internal note never counts as an answer.
+4. An unanswered message is never folded away, and nor is a sign-off.
 5. If the arcs can be split between the two sides without crossings, they are.
 6. An arc is drawn higher than every arc that it encloses on its side.
 7. No fold holds a slow reply, or the customer's message that waited for it.
 8. Every row of the list shows in full each of its tickets' names that has 40 letters or fewer.
+9. A guessed answer is always a later agent's message in the same chat, within 30 minutes, and never a note or an automatic reply.
+10. `--chat` never turns a message red, never clears one that has no row in a named channel, and never changes the order.
+11. `--open` lists exactly the messages that are red in the picture, each once.
 
 ## Other rules
 - Whitespace in a cell doesn't matter: each run of it is one space. Column names and roles may be in any case, but ids, senders and texts are compared exactly.
@@ -21,11 +24,15 @@ None.
 - A reply to an id that's missing gets a warning and no arc. One that's dated before its parent gets a warning and an arc, but answers nothing. A reply to itself or its own copy is ignored.
 - Among messages of the same instant, a reply comes after what it replies to. Otherwise they keep the export's order: next comes the first that isn't waiting for a parent. If replies form a loop, one of them has to go before its parent.
 - Times are read to the nanosecond, leap seconds included, and shown in UTC. The line's stops are evenly spaced, whatever the time between them.
-- A fold is three or more routine messages in a row. A message is routine if it replies or is replied to, and each of those replies comes within three places, and neither touches nor skips a note or an unanswered message. The first and last messages are never folded, and nor is one whose tickets or channels differ from those of the one before it.
+- A guess's 30 minutes go by the clock in UTC, to the nanosecond. A `reply_to` is blank if it has no id, so one that names a missing message, or its own, isn't. If it has several, in any of its copies, it's enough that one names a customer's message in between.
+- A "thanks" that has a guessed answer is answered, and so isn't a sign-off. A sign-off's words are in ASCII letters, with only a space inside "thank you".
+- A `--chat` name that no row has gets one warning, however often it's given, before the warnings about lines.
+- A fold is three or more routine messages in a row. A message is routine if it replies or is replied to, by a stated reply or a guessed answer, and each of those replies comes within three places, and neither touches nor skips a note or an unanswered message. The first and last messages are never folded, and nor is one whose tickets or channels differ from those of the one before it. A sign-off isn't routine, but a reply may touch or skip it.
 - An agent's public reply to a customer's message, or to a copy of it, is slow if it's dated more than 24 hours later, even if another reply came sooner. The hours go by the clock in UTC, so a leap second adds nothing. Those two messages are never folded, but unlike a note, they don't keep their neighbors out of a fold.
-- Sides are chosen after folding. Replies between the same two stops share one arc, which is drawn as an agent's if any of them is.
+- Sides are chosen after folding. Replies between the same two stops share one arc, which is drawn as an agent's if any of them is. It has dashes and dots if every agent's reply among them is a guess, and the legend explains that only if such an arc is drawn.
 - An agent's arc goes above the line and anyone else's below, unless it could cross another.
 - A ticket's name is shown in full beside its lane, up to 40 letters or more. Pointing at a longer one shows the rest.
 - The list under the diagram shows an unanswered message in full, and cuts any other to one line.
 - Each row of the list, a fold's too, names all of its channels and then all of its tickets, on as many lines as they need. A name is cut after 40 letters, counted as a reader sees them, and pointing at it shows the rest. It's never split over lines, so the list gets wider if one name needs that. No text overlaps other text or leaves the page.
-- `--out` never overwrites the export, or a file with the very same bytes, so one that comes by standard input is safe too, unless a pipe changed it on the way. A refused export leaves the old picture alone.
+- `--open` leaves a blank ticket out of its list of tickets, and doesn't escape a `;` in a ticket's name. With nothing open, `--out` saves an empty file.
+- `--out` never overwrites the export, or a file with the very same bytes, so one that comes by standard input is safe too, unless a pipe changed it on the way. A refused export leaves the old picture or list alone.
