@@ -1,10 +1,11 @@
-// The command: reads an export, and prints or saves its picture.
+// The command: reads an export, and prints or saves its picture or the list of what's open.
 import cli
 import io
 import printf
 import system
 import ./conversation { Conversation }
 import ./export
+import ./handover
 import ./layout { Layout }
 import ./picture
 import ./warnings
@@ -13,11 +14,12 @@ import ./warnings
 // ones.
 data Options {
   file: cli.File?,  // the export, as CSV (default: standard input)
-  out: cli.File?,   // save the SVG here (default: standard output)
+  out: cli.File?,   // save the picture or the list here (default: standard output)
   no_fold: Bool,    // show routine messages too
+  open: Bool,       // list the unanswered messages as text, in place of the picture
 }
 
-Options is cli.Cli { file as "EXPORT", out as "-o --out SVG" }
+Options is cli.Cli { file as "EXPORT", out as "-o --out FILE" }
 
 table Cause    | exit_code: u8 {
   bad_export   | 1
@@ -44,7 +46,8 @@ fn would_overwrite_export(options: Options, text: Str) -> Bool {
   found.kind == :file and found.size == text.size and io.read(out) == text.bytes
 }
 
-// The picture is the only file that's written, and a refused export leaves the old one alone.
+// The picture or the list is the only file that's written, and a refused export leaves the old one
+// alone.
 claim never uses files except [files.read, io.save_or_print]
 claim before io.save_or_print(_, _) { export.parse returned _ and Conversation.of returned _ }
 
@@ -75,8 +78,13 @@ fn run(options: Options) {
   }
 
   layout = Layout.of(conversation, not options.no_fold)
-  svg = picture.draw(conversation, layout)
-  io.save_or_print(options.out?.path(), add => add(svg)) catch e {
+  output = if options.open {
+    handover.list_open(conversation)
+  } else {
+    picture.draw(conversation, layout)
+  }
+
+  io.save_or_print(options.out?.path(), add => add(output)) catch e {
     fail Failure { cause: :write_failed, message: "{e}" }
   }
 

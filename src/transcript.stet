@@ -1,6 +1,5 @@
 // Lists the stops under the diagram, so that its numbers lead to the words.
 import markup
-import time
 import ./conversation { Conversation }
 import ./diagram { Block }
 import ./folds { Stop }
@@ -141,7 +140,7 @@ fn draw_row(
     <g class='row {mark.name}'><title>{tooltip}</title>
     <rect class='stripe' width='{width + extra}' height='{height - 1}' rx='4'/>
     <g transform='translate(22 14) scale(0.72)'>{mark.draw(caption(stop))}</g>
-    <text class='quiet' x='{time_x}' y='18'>{time.date(sent)} {wording.clock(sent)}</text>
+    <text class='quiet' x='{time_x}' y='18'>{wording.date_and_clock(sent)}</text>
     <text x='{sender_x}' y='18'>{fit(entry.sender, place_x - sender_x - column_gap)}</text>
     {place}{texts}</g>
     """

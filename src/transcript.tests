@@ -1,3 +1,4 @@
+import time
 import ./export { Row }
 import ./folds { find_stops }
 import ./layout { Layout }

@@ -6,6 +6,8 @@ pub fn clock(moment: Moment) -> Text {
   "{of_day.hour.zero_pad(2)}:{of_day.minute.zero_pad(2)}"
 }
 
+pub fn date_and_clock(moment: Moment) -> Text { "{time.date(moment)} {clock(moment)}" }
+
 pub fn day(moment: Moment) -> Text {
   date = time.date(moment)
   "{date.day} {time.month_names[date.month - 1].first_bytes(3)}"
