@@ -1,17 +1,22 @@
 // A customer's distinct messages in time order, with their replies, and which were never answered.
+import ./chats { is_in_a_chat }
 import ./export { Row }
+import ./guesses { find_guesses, fits_as_answer }
 import ./messages { Message, check_ids, counts_each_once, is_copy, merge_copies }
-import ./replies { Link, are_all_links, find_links, has_unique_ids, replies_to }
+import ./replies {
+  Link, are_all_links, find_links, has_every_reply, has_unique_ids, is_link, replies_to,
+}
 import ./ties { parents_first }
 
 pub type Conversation {
   pub readonly messages: List<Message>,
-  pub readonly links: List<Link>,
+  pub readonly chat_channels: List<Text>,
+  pub readonly links: List<Link>,  // The stated replies and the guessed answers.
   pub readonly is_unanswered: List<Bool>,
 }
   claim is_in_time_order(@messages)
-  claim are_all_links(@links, @messages)
-  claim marks_unanswered(@is_unanswered, @messages)
+  claim are_all_replies(@links, @messages, @chat_channels)
+  claim marks_unanswered(@is_unanswered, @messages, @chat_channels)
 
 pub spec fn is_in_time_order(messages: [Message]) -> Bool {
   every later in 0..messages.size {
@@ -27,35 +32,67 @@ pub spec fn answers(reply: Message, question: Message) -> Bool {
     and replies_to(reply, question)
 }
 
-pub spec fn marks_unanswered(marks: [Bool], messages: [Message]) -> Bool {
+pub spec fn lacks_stated_answer(message: Message, messages: [Message]) -> Bool {
+  message.content.role == :customer and not any reply in messages { answers(reply, message) }
+}
+
+pub spec fn is_guessed_answer(r: Int, q: Int, messages: [Message], channels: [Text]) -> Bool {
+  fits_as_answer(r, q, messages, channels) and lacks_stated_answer(messages[q], messages)
+}
+
+// Says that there's a link for each stated reply and each guessed answer, and no other.
+pub spec fn are_all_replies(links: [Link], messages: [Message], channels: [Text]) -> Bool {
+  (every link in links {
+    if link.is_guess {
+      is_guessed_answer(link.reply, link.parent, messages, channels)
+    } else {
+      is_link(link, messages)
+    }
+  })
+    and has_every_reply(links, messages)
+    and every q in 0..messages.size {
+      every r in 0..messages.size {
+        if is_guessed_answer(r, q, messages, channels) {
+          any link in links { link.parent == q and link.reply == r and link.is_guess }
+        }
+      }
+    }
+}
+
+pub spec fn marks_unanswered(marks: [Bool], messages: [Message], channels: [Text]) -> Bool {
   marks.size == messages.size and every at, message in messages {
     marks[at]
-      == (message.content.role == :customer
-        and not any reply in messages { answers(reply, message) })
+      == (lacks_stated_answer(message, messages)
+        and not any r in 0..messages.size { is_guessed_answer(r, at, messages, channels) })
   }
 }
 
-pub fn Conversation.of(rows: [Row]) -> Conversation {
+pub fn Conversation.of(rows: [Row], chat_channels: [Text] = []) -> Conversation {
   claim succeeds == every a in rows {
     every b in rows {
       if a.id == b.id { a.content == b.content }
     }
   }
 
-  claim if succeeds { counts_each_once(result.messages, rows) }
+  claim if succeeds {
+    counts_each_once(result.messages, rows) and result.chat_channels == chat_channels
+  }
 
   check_ids(rows)
   var messages = merge_copies(rows)
   ranks = thread_ranks(messages)
   messages.sort_by(message => (message.content.time, ranks[message.copies[0].id]))
-  links = find_links(messages)
-  is_unanswered = find_unanswered(messages, links)
-  Conversation { messages, links, is_unanswered }
+  stated = find_links(messages)
+  var is_unanswered = find_unanswered(messages, stated)
+  guessed = find_guesses(messages, stated, is_unanswered, chat_channels)
+  for link in guessed { is_unanswered[link.parent] = false }
+  Conversation { messages, chat_channels, links: stated + guessed, is_unanswered }
 }
 
 fn find_unanswered(messages: [Message], links: [Link]) -> List<Bool> {
   proved require are_all_links(links, messages)
-  claim marks_unanswered(result, messages)
+  claim result.size == messages.size
+  claim every at, message in messages { result[at] == lacks_stated_answer(message, messages) }
 
   var is_unanswered = messages.map(message => message.content.role == :customer)
   for done, link in links {
@@ -98,7 +135,8 @@ pub spec fn has_public_reply(asked: Row, rows: [Row]) -> Bool {
   }
 }
 
-// No question is forgotten: no note, copy or broken link can hide that nobody wrote back.
+// Outside a live chat, no question is forgotten: no note, copy or broken link can hide that nobody
+// wrote back.
 pub proof fn no_question_is_forgotten(
   conversation: Conversation,
   rows: [Row],
@@ -108,5 +146,6 @@ pub proof fn no_question_is_forgotten(
   require counts_each_once(conversation.messages, rows)
   require at < conversation.messages.size and conversation.messages[at].copies.has(asked)
   require asked.content.role == :customer and not has_public_reply(asked, rows)
+  require not is_in_a_chat(conversation.messages[at], conversation.chat_channels)
   claim conversation.is_unanswered[at]
 }

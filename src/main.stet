@@ -13,13 +13,16 @@ import ./warnings
 // Draws a customer's messages on one line, with replies as arcs, and highlights the unanswered
 // ones.
 data Options {
-  file: cli.File?,  // the export, as CSV (default: standard input)
-  out: cli.File?,   // save the picture or the list here (default: standard output)
-  no_fold: Bool,    // show routine messages too
-  open: Bool,       // list the unanswered messages as text, in place of the picture
+  file: cli.File?,   // the export, as CSV (default: standard input)
+  out: cli.File?,    // save the picture or the list here (default: standard output)
+  no_fold: Bool,     // show routine messages too
+  chat: List<Text>,  // read this channel as live chat, and guess its answers (may be repeated)
+  open: Bool,        // list the unanswered messages as text, in place of the picture
 }
 
-Options is cli.Cli { file as "EXPORT", out as "-o --out FILE" }
+Options is cli.Cli {
+  file as "EXPORT", out as "-o --out FILE", chat as "--chat NAME"
+}
 
 table Cause    | exit_code: u8 {
   bad_export   | 1
@@ -61,7 +64,7 @@ fn run(options: Options) {
   }
 
   text = read_export(options.file)
-  conversation = Conversation.of(export.parse(text)) catch e {
+  conversation = Conversation.of(export.parse(text), options.chat) catch e {
     fail Failure { cause: :bad_export, message: "line {e.line}: {e.problem}" }
   }
 
@@ -71,6 +74,10 @@ fn run(options: Options) {
 
   if would_overwrite {
     fail Failure { cause: :bad_usage, message: "--out would overwrite the export" }
+  }
+
+  for name in warnings.unknown_channels(conversation) {
+    say("warning: no row has the channel \"{name}\"")
   }
 
   for warning in warnings.find(conversation) {

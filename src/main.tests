@@ -208,3 +208,98 @@ test "the list is refused whenever the picture is, and changes no file" with sce
     expect read_file("in.csv") == small_export
   })
 }
+
+test "in a chat, a burst is answered, but not a question that was passed over" with scenarios {
+  input = """
+    id,ticket,channel,time,sender,role,reply_to,text
+    m1,7,chat,2027-01-04T09:00:00Z,Jo,customer,,Can I get a refund?
+    m2,7,chat,2027-01-04T09:01:00Z,Jo,customer,,Where is the engineer?
+    m3,7,chat,2027-01-04T09:02:00Z,Jo,customer,,I have waited all day
+    m4,7,chat,2027-01-04T09:03:00Z,Ida,agent,,He is on his way.
+    m5,7,chat,2027-01-04T09:04:00Z,Jo,customer,,Can he ring first？
+    m6,7,chat,2027-01-04T09:05:00Z,Jo,customer,,also
+    m7,7,chat,2027-01-04T09:06:00Z,Jo,customer,,my address has changed
+    m8,7,chat,2027-01-04T09:07:00Z,Ida,agent,m7,I have updated it.
+    m9,7,chat,2027-01-04T09:08:00Z,Jo,customer,,the router is hot
+    m10,7,chat,2027-01-04T09:09:00Z,Ida,agent,m7,It is in our records now.
+    m11,7,chat,2027-01-04T09:10:00Z,Ida,agent,,Have a good day.
+    """
+  with_tool(() => {
+    expect run_command("--chat chat --open", input: input) == CommandResult {
+      stdout: as_lines([
+        "1\tm1\t2027-01-04 09:00\t7\tCan I get a refund?",
+        "5\tm5\t2027-01-04 09:04\t7\tCan he ring first？",
+        "9\tm9\t2027-01-04 09:08\t7\tthe router is hot",
+      ]),
+      stderr: "arcs: 11 messages, 3 unanswered, 0 duplicates removed, 3 folded, 0 crossings\n",
+    }
+  })
+}
+
+test "a guess is an agent's message within 30 minutes" with scenarios {
+  input = """
+    id,ticket,channel,time,sender,role,reply_to,text
+    m1,7,chat,2027-01-04T09:00:00Z,Jo,customer,,Is anyone there?
+    m2,7,chat,2027-01-04T09:00:05Z,Desk,auto,,You are in the queue.
+    m3,7,chat,2027-01-04T09:10:00Z,Ida,note,,Ida will take this.
+    m4,7,chat,2027-01-04T09:30:00Z,Ida,agent,,I am here.
+    m5,7,chat,2027-01-04T09:31:00Z,Jo,customer,,Where is my order?
+    m6,7,chat,2027-01-04T10:01:01Z,Ida,agent,,Are you still there?
+    m7,7,chat,2027-01-04T10:02:00Z,Jo,customer,,Can I cancel it?
+    m8,7,chat,2027-01-04T10:03:00Z,Ida,note,,Ask billing.
+    m9,7,chat,2027-01-04T10:04:00Z,Desk,auto,,This chat has ended.
+    """
+  with_tool(() => {
+    expect run_command("--chat chat --open", input: input) == CommandResult {
+      stdout: as_lines([
+        "5\tm5\t2027-01-04 09:31\t7\tWhere is my order?",
+        "7\tm7\t2027-01-04 10:02\t7\tCan I cancel it?",
+      ]),
+      stderr: "arcs: 9 messages, 2 unanswered, 0 duplicates removed, 0 folded, 0 crossings\n",
+    }
+  })
+}
+
+test "a guess stays in its own channel and ticket" with scenarios {
+  input = """
+    id,ticket,channel,time,sender,role,reply_to,text
+    m1,7,chat,2027-01-04T09:00:00Z,Jo,customer,,Where is my order?
+    m2,8,chat,2027-01-04T09:01:00Z,Jo,customer,,Why was I charged twice?
+    m3,9,sms,2027-01-04T09:02:00Z,Jo,customer,,Can you ring me?
+    m4,7,email,2027-01-04T09:03:00Z,Jo,customer,,Is the shop open?
+    m5,9,chat,2027-01-04T09:04:00Z,Ida,agent,,How can I help?
+    m6,7,email,2027-01-04T09:05:00Z,Ida,agent,,Here is our price list.
+    m7,7,chat,2027-01-04T09:06:00Z,Ida,agent,,It is at the depot.
+    m8,6,chat,2027-01-04T09:07:00Z,Ida,agent,,I have refunded one charge.
+    x2,6,chat,2027-01-04T09:01:00Z,Jo,customer,,Why was I charged twice?
+    m9,,sms,2027-01-04T09:08:00Z,Jo,customer,,Is it sent?
+    m10,,sms,2027-01-04T09:09:00Z,Ida,agent,,Yes it is.
+    """
+  with_tool(() => {
+    expect run_command("--chat chat --chat sms --open", input: input) == CommandResult {
+      stdout: as_lines([
+        "3\tm3\t2027-01-04 09:02\t9\tCan you ring me?",
+        "4\tm4\t2027-01-04 09:03\t7\tIs the shop open?",
+      ]),
+      stderr: "arcs: 10 messages, 2 unanswered, 1 duplicate removed, 0 folded, 0 crossings\n",
+    }
+  })
+}
+
+test "a --chat name that no row has gets one warning" with scenarios {
+  input = """
+    id,ticket,channel,time,sender,role,reply_to,text
+    m1,7,livechat,2027-01-04T09:00:00Z,Jo,customer,,Where is my order?
+    m2,7,livechat,2027-01-04T09:01:00Z,Ida,agent,,At the depot.
+    """
+  options = each("--chat Livechat", "--chat Livechat --chat Livechat")
+  with_tool(() => {
+    expect run_command("{options} --open", input: input) == CommandResult {
+      stdout: "1\tm1\t2027-01-04 09:00\t7\tWhere is my order?\n",
+      stderr: as_lines([
+        "arcs: warning: no row has the channel \"Livechat\"",
+        "arcs: 2 messages, 1 unanswered, 0 duplicates removed, 0 folded, 0 crossings",
+      ]),
+    }
+  })
+}

@@ -1,8 +1,8 @@
 // Rebuilds the threads: which message replies to which.
 import ./messages { Message }
 
-// Both are positions in a list of messages.
-pub data Link { parent: Size, reply: Size }
+// Both are positions in a list of messages. A guess is an answer that the export doesn't state.
+pub data Link { parent: Size, reply: Size, is_guess: Bool = false }
 
 pub spec fn has_id(message: Message, id: Str) -> Bool {
   any row in message.copies { row.id == id }
@@ -25,23 +25,29 @@ pub spec fn has_unique_ids(messages: [Message]) -> Bool {
   }
 }
 
-// Says that there's a link for each reply, and no other. A copy that names its own original isn't a
-// reply.
+// Says that there's a link for each stated reply, and no other.
 pub spec fn are_all_links(links: [Link], messages: [Message]) -> Bool {
-  (every link in links { is_link(link, messages) })
-    and (every r, reply in messages {
-      every p, parent in messages {
-        if r != p and replies_to(reply, parent) { has_link(links, p, r) }
-      }
-    })
+  (every link in links { is_link(link, messages) }) and has_every_reply(links, messages)
+}
+
+// A copy that names its own original isn't a reply.
+pub spec fn has_every_reply(links: [Link], messages: [Message]) -> Bool {
+  every r, reply in messages {
+    every p, parent in messages {
+      if r != p and replies_to(reply, parent) { has_link(links, p, r) }
+    }
+  }
 }
 
 pub spec fn has_link(links: [Link], parent: Int, reply: Int) -> Bool {
-  any link in links { link.parent == parent and link.reply == reply }
+  any link in links {
+    link.parent == parent and link.reply == reply and not link.is_guess
+  }
 }
 
 pub spec fn is_link(link: Link, messages: [Message]) -> Bool {
-  link.parent < messages.size
+  not link.is_guess
+    and link.parent < messages.size
     and link.reply < messages.size
     and link.parent != link.reply
     and replies_to(messages[link.reply], messages[link.parent])

@@ -20,6 +20,11 @@ pub fn row(id: Str, minute: Int, role: Role, replies_to: Str = "", ticket: Str =
   }
 }
 
+// The same, in the channel "chat".
+pub fn chat_row(id: Str, minute: Int, role: Role, replies_to: Str = "", ticket: Str = "") -> Row {
+  Row { ..row(id, minute, role, replies_to, ticket), channel: "chat" }
+}
+
 pub type Point = Int where 0 <= it <= 11
 
 // Returns the distinct spans between these pairs of points, in the order that a layout needs.

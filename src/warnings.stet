@@ -1,5 +1,5 @@
-// Finds the replies that the export got wrong. They don't stop the picture, but they may be why a
-// message looks unanswered.
+// Finds the replies that the export got wrong, and the names that --chat did. They don't stop the
+// picture, but they may be why a message looks unanswered.
 import ./conversation { Conversation }
 import ./instant { Instant }
 
@@ -32,4 +32,10 @@ pub fn find(conversation: Conversation) -> List<Warning> {
 fn problem_with_reply(sent: Instant, parent_sent: Instant?) -> Str? {
   earliest = parent_sent else return "isn't in the export"
   if sent < earliest { "has a later time" } else { none }
+}
+
+pub fn unknown_channels(conversation: Conversation) -> List<Text> {
+  Set.of(conversation.chat_channels)
+    .keys()
+    .filter(name => not conversation.messages.any(message => message.channels().has(name)))
 }
