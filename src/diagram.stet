@@ -67,12 +67,12 @@ fn draw_band(band: Band, height: Int) -> Html {
 // Every arc rises within half a pitch, and is flat from there. With ends that wide, a higher arc is
 // outside a lower one all the way, which isn't so for plain ellipses.
 fn draw_arc(arc: Arc, line_y: Int) -> Html {
-  Arc { left, right, side, height, role } = arc
+  Arc { left, right, side, height, role, is_guess } = arc
   (top, sweep) = if side == :above { (line_y - height, 1) } else { (line_y + height, 0) }
   bend = "A{pitch / 2} {height} 0 0 {sweep}"
   path =
     "M{left} {line_y}{bend} {left + pitch / 2} {top}H{right - pitch / 2}{bend} {right} {line_y}"
-  "<path class='arc {role.name}' d='{path}'/>\n"
+  "<path class='arc {role.name}{if is_guess { " guess" } else { "" }}' d='{path}'/>\n"
 }
 
 // The stops are evenly spaced, so each has its time, and its date if that has changed.

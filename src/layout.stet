@@ -45,15 +45,19 @@ pub spec fn Layout.every_arc_is_a_reply(self, conversation: Conversation) -> Boo
   }
 }
 
-// An agent's reply has an arc that's an agent's, whoever shares it.
 pub spec fn Layout.every_reply_has_an_arc(self, conversation: Conversation) -> Bool {
   every link in conversation.links {
     is_within_a_fold(link, @stops) or any at, span in @spans {
-      joins(span, link, @stops)
-        and if has_role(conversation, link.reply, :agent) {
-          has_role(conversation, @links[at].reply, :agent)
-        }
+      joins(span, link, @stops) and may_stand_for(@links[at], link, conversation)
     }
+  }
+}
+
+// An agent's reply has an arc that's an agent's, whoever shares it, and a stated one never looks
+// like a guess.
+pub spec fn may_stand_for(kept: Link, link: Link, conversation: Conversation) -> Bool {
+  if has_role(conversation, link.reply, :agent) {
+    has_role(conversation, kept.reply, :agent) and (link.is_guess or not kept.is_guess)
   }
 }
 
@@ -101,8 +105,13 @@ fn is_from_agent(conversation: Conversation, link: Link) -> Bool {
   conversation.messages[link.reply].content.role == :agent
 }
 
-// A reply within a fold has no arc. Replies between the same two stops share one, which is an
-// agent's if it can be, or an answered question would seem to have had only an automatic reply.
+// A shared arc is an agent's if it can be, or an answered question would seem to have had only an
+// automatic reply. It's a guess only if no agent's stated reply shares it.
+fn precedence(conversation: Conversation, link: Link) -> Int {
+  if not is_from_agent(conversation, link) { 0 } else if link.is_guess { 1 } else { 2 }
+}
+
+// A reply within a fold has no arc. Replies between the same two stops share one.
 fn find_arcs(conversation: Conversation, stops: [Stop]) -> Map<Span, Link> {
   proved require covers(stops, conversation.messages.size)
   claim every span, link in result { conversation.links.has(link) and joins(span, link, stops) }
@@ -121,7 +130,9 @@ fn find_arcs(conversation: Conversation, stops: [Stop]) -> Map<Span, Link> {
     (from, to) = (stop_of[link.parent], stop_of[link.reply])
     if from == to { continue }
     span = Span { left: min(from, to), right: max(from, to) }
-    if not arcs.has(span) or is_from_agent(conversation, link) { arcs[span] = link }
+    if not arcs.has(span) or precedence(conversation, link) > precedence(conversation, arcs[span]) {
+      arcs[span] = link
+    }
   }
 
   arcs
@@ -134,10 +145,7 @@ spec fn has_arc(
   stops: [Stop],
 ) -> Bool {
   any span, kept in arcs {
-    joins(span, link, stops)
-      and if has_role(conversation, link.reply, :agent) {
-        has_role(conversation, kept.reply, :agent)
-      }
+    joins(span, link, stops) and may_stand_for(kept, link, conversation)
   }
 }
 

@@ -1,5 +1,5 @@
-import ./export { Row }
-import ./samples { rally, row }
+import ./export { Role, Row }
+import ./samples { chat_row, rally, row, unlinked_rally }
 import ./stories { Scene, Story }
 
 fn arcs_of(rows: [Row]) -> List<Text> {
@@ -29,6 +29,19 @@ test "an arc that stands for an answer and an automatic reply is the answer's" {
   rows = rally(6) + [row("ack", 0, :auto, "m0")]
   layout = Layout.of(Conversation.of(rows), true)
   expect layout.stops.size == 3 and layout.links[0] == Link { parent: 0, reply: 2 }
+}
+
+test "a shared arc is a guess unless an agent's stated reply shares it" {
+  role = each(Role.agent, Role.auto)
+
+  // An agent names only the second line of a burst, so the first line's answer is a guess.
+  var rows = unlinked_rally(8)
+  rows[1].content.role = :customer
+  rows[2] = chat_row("m2", 2, :agent, "m1")
+  rows[3] = chat_row("m3", 3, role, "m0")
+  layout = Layout.of(Conversation.of(rows, ["chat"]), true)
+  expect layout.stops.map(stop => stop.size()) == [1, 6, 1]
+  expect layout.links[0].is_guess == (role != :agent)
 }
 
 test "replies that form a loop share an arc" {

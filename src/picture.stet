@@ -8,6 +8,7 @@ import ./transcript
 import ./typeset
 
 const style: Html = embed "style.html"
+const guess_style: Html = embed "guess_style.html"
 const margin = 32
 const block_gap = 20
 
@@ -15,6 +16,7 @@ pub fn draw(conversation: Conversation, layout: Layout) -> Text {
   proved require layout.is_for(conversation)
 
   var blocks: List<Block> = [draw_header(conversation, layout), draw_legend()]
+  if layout.links.any(link => link.is_guess) { blocks.push(explain_guesses()) }
   if not layout.stops.is_empty() {
     blocks.push(diagram.draw(conversation, layout))
     blocks.push(transcript.draw(conversation, layout.stops))
@@ -88,4 +90,14 @@ fn draw_legend() -> Block {
     "<text class='quiet' x='{x + 12}' y='14'>An arc has the color of whoever replied.</text>\n"
   )
   Block { svg: Html.join(items), width: transcript.width, height: 20 }
+}
+
+// It brings its own style, so that a picture with no guessed arc has no trace of one.
+fn explain_guesses() -> Block {
+  svg: Html = """
+    {guess_style}<path class='guess' d='M0 10H47'/>
+    <text class='quiet' x='57' y='14'>Guessed answer: the agent's next message in the chat, though the export doesn't link them.</text>
+
+    """
+  Block { svg, width: transcript.width, height: 20 }
 }

@@ -1,12 +1,12 @@
 import codec
 import ./export { Role, Row }
 import ./reading { Reading, Sample, mark_reach }
-import ./samples { row }
+import ./samples { row, unlinked_rally }
 import ./stories { Scene, Story }
 import ./viewer { Element, Page }
 
-fn svg_of(rows: [Row]) -> Text {
-  conversation = Conversation.of(rows)
+fn svg_of(rows: [Row], chat_channels: [Text] = []) -> Text {
+  conversation = Conversation.of(rows, chat_channels)
   draw(conversation, Layout.of(conversation, true))
 }
 
@@ -169,4 +169,27 @@ test "an unanswered message is red, and no other mark is" {
   for mark in Mark.all {
     expect is_reddish(page.rule(".mark.{mark.name}")["fill"]) == (mark == :unanswered)
   }
+}
+
+test "a guessed arc is an agent's, with dashes that no other arc has, and the legend shows them" {
+  svg = svg_of(unlinked_rally(2), ["chat"])
+  expect is_well_formed(svg)
+  page = Page.of(svg)
+  [sample, arc] = page.with_class("guess") else { panic("the legend and one arc have that look") }
+  expect arc.attributes["class"] == "arc agent guess"
+  expect page.elements[sample.end].text.starts_with("Guessed answer")
+  look = page.rule(".guess")
+  expect look["stroke"] == page.rule(".arc.agent")["stroke"]
+  for role in Role.all {
+    expect page.rule(".arc.{role.name}").get("stroke-dasharray") != look["stroke-dasharray"]
+  }
+}
+
+test "a picture with no guessed arc says nothing of that look" {
+  expect not svg_of(unlinked_rally(2)).lower_ascii().contains("guess")
+
+  // The only guess is within a fold.
+  var rows = unlinked_rally(6)
+  (rows[1].replies_to, rows[5].replies_to) = (["m0"], ["m4"])
+  expect not svg_of(rows, ["chat"]).lower_ascii().contains("guess")
 }

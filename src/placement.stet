@@ -15,7 +15,7 @@ const level_height = 22
 
 pub data PlacedStop { stop: Stop, x: Int, mark: Mark }
 pub data Band { left: Int, right: Int }
-pub data Arc { left: Int, right: Int, side: Side, height: Int, role: Role }
+pub data Arc { left: Int, right: Int, side: Side, height: Int, role: Role, is_guess: Bool }
 
 // Says that these are the stops, from left to right.
 pub spec fn are_placed(placed: [PlacedStop], stops: [Stop]) -> Bool {
@@ -124,18 +124,23 @@ pub spec fn are_untangled(arcs: [Arc], sides: [Side]) -> Bool {
 pub fn place_arcs(conversation: Conversation, layout: Layout, stops: [PlacedStop]) -> List<Arc> {
   proved require layout.is_for(conversation) and are_placed(stops, layout.stops)
 
-  // Each arc is a reply, and has the role of whoever replied.
+  // Each arc is a reply, has the role of whoever replied, and says whether that's a guess.
   claim every arc in result {
     any link in conversation.links {
-      arc.joins(link, stops) and has_role(conversation, link.reply, arc.role)
+      arc.joins(link, stops)
+        and has_role(conversation, link.reply, arc.role)
+        and arc.is_guess == link.is_guess
     }
   }
 
-  // Each reply outside a fold has an arc, and an agent's reply has an agent's arc.
+  // Each reply outside a fold has an arc, and an agent's reply has an agent's arc. A stated one
+  // never looks like a guess.
   claim every link in conversation.links {
     is_within_a_fold(link, layout.stops) or any arc in result {
       arc.joins(link, stops)
-        and if has_role(conversation, link.reply, :agent) { arc.role == :agent }
+        and if has_role(conversation, link.reply, :agent) {
+          arc.role == :agent and (link.is_guess or not arc.is_guess)
+        }
     }
   }
 
@@ -161,6 +166,7 @@ pub fn place_arcs(conversation: Conversation, layout: Layout, stops: [PlacedStop
     side: layout.sides[at],
     height: arc_height(layout.levels[at]),
     role: conversation.messages[layout.links[at].reply].content.role,
+    is_guess: layout.links[at].is_guess,
   })
 
   prove every at, arc in arcs { arc.joins(layout.links[at], stops) }

@@ -53,6 +53,11 @@ pub fn rally(count: Size) -> List<Row> {
   )
 }
 
+// The same, in the channel "chat" and with no links.
+pub fn unlinked_rally(count: Size) -> List<Row> {
+  rally(count).map(linked => Row { ..linked, channel: "chat", replies_to: [] })
+}
+
 // A ticket's or a channel's name. Names of one size differ only at their ends, as real ones do.
 pub data Name { letter: Letter, size: NameSize, ending: Letter }
 type NameSize = Int where 1 <= it <= 41

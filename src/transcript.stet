@@ -29,6 +29,7 @@ pub fn draw(conversation: Conversation, stops: [Stop]) -> Block {
   proved require stops.all(stop => stop.end <= conversation.messages.size)
 
   instead = replies_instead(conversation)
+  guesses = guessed_answers(conversation)
   places = stops.map(stop => place_names(conversation, stop))
   extra = extra_room(places)
   var rows = List<Html>(), y = 0
@@ -36,7 +37,7 @@ pub fn draw(conversation: Conversation, stops: [Stop]) -> Block {
     entry = if stop.is_fold() {
       fold_entry(conversation, stop)
     } else {
-      message_entry(conversation, stop.start, instead[stop.start])
+      message_entry(conversation, stop.start, instead[stop.start], guesses.get(stop.start))
     }
 
     drawn = draw_row(conversation, stop, entry, places[at], extra)
@@ -63,10 +64,16 @@ fn extra_room(places: [List<Text>]) -> Int {
 }
 
 // An unanswered message is shown in full, since the question may be at its very end.
-fn message_entry(conversation: Conversation, at: Size, instead: Set<Text>) -> Entry {
+fn message_entry(conversation: Conversation, at: Size, instead: Set<Text>, guess: Size?) -> Entry {
   content = conversation.messages[at].content
   if not conversation.is_unanswered[at] {
-    return Entry { sender: content.sender, lines: [fit(content.text, text_room)], remarks: [] }
+    remarks: List<Text> = if guess is some(reply) {
+      ["Taken as answered by message {reply + 1}."]
+    } else {
+      []
+    }
+
+    return Entry { sender: content.sender, lines: [fit(content.text, text_room)], remarks }
   }
 
   remark = if instead.is_empty() {
@@ -92,6 +99,11 @@ fn fold_entry(conversation: Conversation, stop: Stop) -> Entry {
       "Messages {stop.start + 1} to {stop.end}: routine back-and-forth until {wording.day(last)}, {wording.clock(last)}.",
     ],
   }
+}
+
+// For each message that has a guessed answer, where that is.
+fn guessed_answers(conversation: Conversation) -> Map<Size, Size> {
+  Map.of(conversation.links.filter(link => link.is_guess), link => (link.parent, link.reply))
 }
 
 // For each unanswered message, what replied to it without answering it.

@@ -4,11 +4,11 @@ import ./folds { find_stops }
 import ./layout { Layout }
 import ./picture
 import ./reading { Reading, Sample }
-import ./samples { Letter, Name, rally, row }
+import ./samples { Letter, Name, rally, row, unlinked_rally }
 import ./viewer { Element, Page }
 
-fn transcript_of(rows: [Row]) -> Text {
-  conversation = Conversation.of(rows)
+fn transcript_of(rows: [Row], chat_channels: [Text] = []) -> Text {
+  conversation = Conversation.of(rows, chat_channels)
   draw(conversation, find_stops(conversation, true)).svg.into_text()
 }
 
@@ -30,6 +30,14 @@ test "a long message is cut short unless it's unanswered" {
   question.content.text = "{"word ".repeat(100)}why?"
   expect transcript_of([question]).contains(" why?</text>")
   expect not transcript_of([question, row("r", 2, :agent, "q")]).contains(" why?</text>")
+}
+
+test "a guessed answer is named in the customer's row, unless that's folded" {
+  remarks = Page.of(transcript_of(unlinked_rally(6), ["chat"])).with_class("remark")
+  expect remarks.map(remark => remark.text) == [
+    "Taken as answered by message 2.",
+    "Messages 2 to 5: routine back-and-forth until 1 Jan, 00:04.",
+  ]
 }
 
 test "a fold names its messages" {

@@ -81,7 +81,7 @@ pub fn Page.inside(self, outer: Element) -> Page {
 // Returns what the style sheet's rule for exactly this selector sets, or nothing if there's none.
 pub fn Page.rule(self, selector: Str) -> Map<Text, Text> {
   var settings = Map<Text, Text>()
-  for line in @named("style")[0].text.lines() {
+  for line in @named("style").flat_map(sheet => sheet.text.lines().map(line => "{line}")) {
     body = line.strip_prefix("{selector} \{") else continue
     for setting in body.trim_suffix("}").split(';') {
       (name, some(value)) = setting.cut(':') else panic("a setting has a value")
