@@ -1,11 +1,12 @@
 // A customer's distinct messages in time order, with their replies, and which were never answered.
-import ./chats { is_in_a_chat }
+import ./chats { chats_of, is_in_a_chat }
 import ./export { Row }
 import ./guesses { find_guesses, fits_as_answer }
 import ./messages { Message, check_ids, counts_each_once, is_copy, merge_copies }
 import ./replies {
   Link, are_all_links, find_links, has_every_reply, has_unique_ids, is_link, replies_to,
 }
+import ./sign_offs { has_only_closing_words }
 import ./ties { parents_first }
 
 pub type Conversation {
@@ -13,10 +14,12 @@ pub type Conversation {
   pub readonly chat_channels: List<Text>,
   pub readonly links: List<Link>,  // The stated replies and the guessed answers.
   pub readonly is_unanswered: List<Bool>,
+  pub readonly is_sign_off: List<Bool>,
 }
   claim is_in_time_order(@messages)
   claim are_all_replies(@links, @messages, @chat_channels)
   claim marks_unanswered(@is_unanswered, @messages, @chat_channels)
+  claim marks_sign_offs(@is_sign_off, @messages, @chat_channels)
 
 pub spec fn is_in_time_order(messages: [Message]) -> Bool {
   every later in 0..messages.size {
@@ -59,11 +62,25 @@ pub spec fn are_all_replies(links: [Link], messages: [Message], channels: [Text]
     }
 }
 
+pub spec fn lacks_answer(q: Int, messages: [Message], channels: [Text]) -> Bool {
+  0 <= q < messages.size
+    and lacks_stated_answer(messages[q], messages)
+    and not any r in 0..messages.size { fits_as_answer(r, q, messages, channels) }
+}
+
+pub spec fn needs_no_answer(message: Message, channels: [Text]) -> Bool {
+  is_in_a_chat(message, channels) and has_only_closing_words(message.content.text)
+}
+
 pub spec fn marks_unanswered(marks: [Bool], messages: [Message], channels: [Text]) -> Bool {
   marks.size == messages.size and every at, message in messages {
-    marks[at]
-      == (lacks_stated_answer(message, messages)
-        and not any r in 0..messages.size { is_guessed_answer(r, at, messages, channels) })
+    marks[at] == (lacks_answer(at, messages, channels) and not needs_no_answer(message, channels))
+  }
+}
+
+pub spec fn marks_sign_offs(marks: [Bool], messages: [Message], channels: [Text]) -> Bool {
+  marks.size == messages.size and every at, message in messages {
+    marks[at] == (lacks_answer(at, messages, channels) and needs_no_answer(message, channels))
   }
 }
 
@@ -83,10 +100,22 @@ pub fn Conversation.of(rows: [Row], chat_channels: [Text] = []) -> Conversation 
   ranks = thread_ranks(messages)
   messages.sort_by(message => (message.content.time, ranks[message.copies[0].id]))
   stated = find_links(messages)
-  var is_unanswered = find_unanswered(messages, stated)
-  guessed = find_guesses(messages, stated, is_unanswered, chat_channels)
-  for link in guessed { is_unanswered[link.parent] = false }
-  Conversation { messages, chat_channels, links: stated + guessed, is_unanswered }
+  var is_waiting = find_unanswered(messages, stated)
+  guessed = find_guesses(messages, stated, is_waiting, chat_channels)
+  for link in guessed { is_waiting[link.parent] = false }
+
+  is_sign_off = List.filled_by(
+    messages.size,
+    at => is_waiting[at] and closes_a_chat(messages[at], chat_channels),
+  )
+  is_unanswered = List.filled_by(messages.size, at => is_waiting[at] and not is_sign_off[at])
+  Conversation { messages, chat_channels, links: stated + guessed, is_unanswered, is_sign_off }
+}
+
+fn closes_a_chat(message: Message, channels: [Text]) -> Bool {
+  claim result == needs_no_answer(message, channels)
+
+  not chats_of(message, channels).is_empty() and has_only_closing_words(message.content.text)
 }
 
 fn find_unanswered(messages: [Message], links: [Link]) -> List<Bool> {

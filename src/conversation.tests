@@ -1,5 +1,6 @@
 import random
-import ./samples { row }
+import ./export { Role }
+import ./samples { chat_row, row }
 import ./stories { Scene, Story, number_of }
 
 fn order_of(rows: [Row]) -> Text {
@@ -33,8 +34,8 @@ test "replies that form a loop lose no message" {
   expect order_of([row("a", 1, :customer, "b"), row("b", 1, :agent, "a")]) == "b a"
 }
 
-fn unanswered_in(rows: [Row]) -> List<Text> {
-  conversation = Conversation.of(rows)
+fn unanswered_in(rows: [Row], chat_channels: [Text] = []) -> List<Text> {
+  conversation = Conversation.of(rows, chat_channels)
   var texts = List<Text>()
   for at, message in conversation.messages {
     if conversation.is_unanswered[at] { texts.push(message.content.text) }
@@ -58,6 +59,19 @@ test "a reply to something else in the thread isn't an answer" {
 test "an answer may have the question's own time, but not an earlier one" {
   expect unanswered_in([row("r", 5, :agent, "q"), row("q", 5, :customer)]).is_empty()
   expect unanswered_in([row("r", 4, :agent, "q"), row("q", 5, :customer)]) == ["q"]
+}
+
+test "thanks needs no answer if any of its rows is in a chat" {
+  (in_chat, elsewhere) = (chat_row("thanks", 1, :customer), row("thanks", 1, :customer))
+  expect unanswered_in([elsewhere, in_chat], ["chat"]).is_empty()
+  expect unanswered_in([elsewhere], ["chat", ""]) == ["thanks"]
+  expect unanswered_in([in_chat]) == ["thanks"]
+}
+
+test "thanks is a sign-off only from a customer, and only if it has no answer" {
+  (role, named) = (each(Role.agent, Role.note), each("", "thanks"))
+  rows = [chat_row("thanks", 1, :customer), chat_row("bye", 2, role, named)]
+  expect Conversation.of(rows, ["chat"]).is_sign_off == [role == :note, false]
 }
 
 test "a second yes in the same minute, to another question, is another message" {

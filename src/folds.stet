@@ -73,8 +73,9 @@ pub spec fn hides_no_slow_answer(fold: Stop, messages: [Message]) -> Bool {
 pub fn find_stops(conversation: Conversation, should_fold: Bool) -> List<Stop> {
   claim covers(result, conversation.messages.size)
 
-  // An unanswered message is never folded away.
+  // An unanswered message is never folded away, and nor is a sign-off.
   claim folds_none_of(result, conversation.is_unanswered)
+  claim folds_none_of(result, conversation.is_sign_off)
 
   claim every stop in result {
     if stop.end > stop.start + 1 {
@@ -103,10 +104,12 @@ pub fn find_stops(conversation: Conversation, should_fold: Bool) -> List<Stop> {
 }
 
 // A message is routine if it has replies or is one, and all of those links are routine. The first
-// and last messages stay in sight, and so does each move to another ticket or channel.
+// and last messages stay in sight, and so does each move to another ticket or channel. So does a
+// sign-off, though it doesn't stand out, which would keep its neighbors in sight too.
 fn find_routine(conversation: Conversation) -> List<Bool> {
   claim result.size == conversation.messages.size
   claim every at, is_routine in result { not (is_routine and conversation.is_unanswered[at]) }
+  claim every at, is_routine in result { not (is_routine and conversation.is_sign_off[at]) }
   claim every at, is_routine in result {
     if is_routine {
       0 < at < result.size - 1 and conversation.messages[at].content.role != :note
@@ -140,6 +143,7 @@ fn find_routine(conversation: Conversation) -> List<Bool> {
       and is_linked[at]
       and not has_odd_link[at]
       and not stands_out(conversation, at)
+      and not conversation.is_sign_off[at]
       and is_same_place(messages[at - 1], messages[at])
   })
 }

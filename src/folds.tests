@@ -127,6 +127,16 @@ test "a late follow-up or automatic reply isn't a slow answer" {
   expect sizes(delayed_rally(6, 4, 72h) + [row("late", 48 * 60, role, parent)]) == [1, 5, 1]
 }
 
+test "a sign-off stays in sight, but not what it replies to, or a reply that skips it" {
+  rows = (rally(10) + [row("thanks", 4, :customer, "m3")]).map(linked => Row {
+    ..linked,
+    channel: "chat",
+  })
+
+  expect find_stops(Conversation.of(rows, ["chat"]), true).map(stop => stop.size())
+    == [1, 4, 1, 4, 1]
+}
+
 test "a fold holds no note and nothing unanswered" (scenes: List<Scene>) {
   story = Story.of(scenes)
   conversation = Conversation.of(story.rows)

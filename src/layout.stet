@@ -69,6 +69,7 @@ pub spec fn has_role(conversation: Conversation, at: Int, role: Role) -> Bool {
 pub spec fn Layout.is_for(self, conversation: Conversation) -> Bool {
   covers(@stops, conversation.messages.size)
     and folds_none_of(@stops, conversation.is_unanswered)
+    and folds_none_of(@stops, conversation.is_sign_off)
     and (every stop in @stops {
       if stop.end > stop.start + 1 {
         hides_no_note_or_end(stop, conversation.messages)

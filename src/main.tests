@@ -303,3 +303,90 @@ test "a --chat name that no row has gets one warning" with scenarios {
     }
   })
 }
+
+test "only closing words in a chat are a sign-off" with scenarios {
+  input = """
+    id,ticket,channel,time,sender,role,reply_to,text
+    m1,7,chat,2027-01-04T09:00:00Z,Ida,agent,,Your order has shipped.
+    m2,7,chat,2027-01-04T09:01:00Z,Jo,customer,,"OK, thank you!! Bye."
+    m3,7,chat,2027-01-04T09:02:00Z,Jo,customer,,thanks?
+    m4,7,chat,2027-01-04T09:03:00Z,Jo,customer,,"Thanks, but it is the wrong size"
+    m5,7,chat,2027-01-04T09:04:00Z,Jo,customer,,okthanks
+    m6,7,chat,2027-01-04T09:05:00Z,Jo,customer,,!!!
+    m7,7,chat,2027-01-04T09:06:00Z,Jo,customer,,
+    m8,7,email,2027-01-04T09:07:00Z,Jo,customer,,Thanks!
+    m9,7,chat,2027-01-04T09:08:00Z,Jo,customer,,okay...
+    """
+  with_tool(() => {
+    expect run_command("--chat chat --open", input: input) == CommandResult {
+      stdout: as_lines([
+        "3\tm3\t2027-01-04 09:02\t7\tthanks?",
+        "4\tm4\t2027-01-04 09:03\t7\tThanks, but it is the wrong size",
+        "5\tm5\t2027-01-04 09:04\t7\tokthanks",
+        "6\tm6\t2027-01-04 09:05\t7\t!!!",
+        "7\tm7\t2027-01-04 09:06\t7\t",
+        "8\tm8\t2027-01-04 09:07\t7\tThanks!",
+      ]),
+      stderr: "arcs: 9 messages, 6 unanswered, 0 duplicates removed, 0 folded, 0 crossings\n",
+    }
+  })
+}
+
+test "a sign-off has the customer's mark and a remark, and no band" with scenarios {
+  input = """
+    id,ticket,channel,time,sender,role,reply_to,text
+    m1,7,chat,2027-01-04T09:00:00Z,Jo,customer,,Where is my order?
+    m2,7,chat,2027-01-04T09:01:00Z,Ida,agent,,What is its number?
+    m3,7,chat,2027-01-04T09:02:00Z,Jo,customer,,5512
+    m4,7,chat,2027-01-04T09:03:00Z,Ida,agent,,It is at the depot.
+    m5,7,chat,2027-01-04T09:04:00Z,Jo,customer,m4,thanks
+    m6,7,chat,2027-01-04T10:00:00Z,Jo,customer,,Can I collect it?
+    m7,7,chat,2027-01-04T10:01:00Z,Ida,agent,,Yes you can.
+    m8,7,chat,2027-01-04T10:02:00Z,Jo,customer,,great
+    m9,7,chat,2027-01-04T10:03:00Z,Ida,agent,,Have a good day.
+    """
+  with_tool(() => {
+    expect run_command("--chat chat -o out.svg", input: input) == CommandResult {
+      stderr: "arcs: 9 messages, 0 unanswered, 0 duplicates removed, 6 folded, 0 crossings\n",
+    }
+
+    page = Page.of(read_file("out.svg") else panic("it was saved"))
+    sign_off = page.with_class("row")[2]
+    expect sign_off.has_class("customer") and page.with_class("band").is_empty()
+    expect page.inside(sign_off).with_class("remark").map(line => line.text) == ["Needs no answer."]
+  })
+}
+
+test "of a complaint's chats and emails, only the forgotten questions are open" with scenarios {
+  input = """
+    id,ticket,channel,time,sender,role,reply_to,text
+    a1,881,email,2027-01-02T09:00:00Z,jo@example.com,customer,,My broadband has been down since Tuesday. When will an engineer come?
+    b1,882,email,2027-01-02T09:00:03Z,jo@example.com,customer,,My broadband has been down since Tuesday. When will an engineer come?
+    a2,881,email,2027-01-02T09:00:06Z,Desk,auto,a1,We got your request.
+    a3,881,email,2027-01-02T13:10:00Z,Sam,agent,a1,An engineer is booked for Monday morning.
+    a4,881,email,2027-01-02T13:30:00Z,jo@example.com,customer,a3,Will I be credited for the lost days?
+    a5,881,email,2027-01-02T14:00:00Z,Sam,note,a4,Billing to confirm.
+    c1,890,chat,2027-01-04T12:01:00Z,Jo,customer,,hi
+    c2,890,chat,2027-01-04T12:01:10Z,Jo,customer,,nobody came this morning
+    c3,890,chat,2027-01-04T12:01:25Z,Jo,customer,,where is the engineer?
+    c4,890,chat,2027-01-04T12:03:00Z,Ida,agent,c3,Sorry! He is running late and will be there by 14:00.
+    c5,890,chat,2027-01-04T12:03:30Z,Jo,customer,c4,ok
+    c6,890,chat,2027-01-04T12:03:40Z,Jo,customer,c4,can he ring first?
+    c7,890,chat,2027-01-04T12:04:30Z,Ida,agent,c6,Yes he will.
+    c8,890,chat,2027-01-04T12:05:00Z,Jo,customer,c7,thanks
+    d1,895,chat,2027-01-05T10:00:00Z,Jo,customer,,It works now. Do I send the old router back?
+    d2,895,chat,2027-01-05T10:01:00Z,Ida,agent,,Yes please. I'll email a label.
+    d3,895,chat,2027-01-05T10:02:00Z,Jo,customer,,With the cable?
+    d4,895,chat,2027-01-05T10:03:00Z,Ida,agent,,Just the router.
+    d5,895,chat,2027-01-05T10:03:20Z,Jo,customer,,Great thanks
+    """
+  with_tool(() => {
+    expect run_command("--chat chat --open", input: input) == CommandResult {
+      stdout: as_lines([
+        "2\tb1\t2027-01-02 09:00\t882\tMy broadband has been down since Tuesday. When will an engineer come?",
+        "5\ta4\t2027-01-02 13:30\t881\tWill I be credited for the lost days?",
+      ]),
+      stderr: "arcs: 19 messages, 2 unanswered, 0 duplicates removed, 9 folded, 0 crossings\n",
+    }
+  })
+}

@@ -53,6 +53,13 @@ pub fn place_stops(conversation: Conversation, layout: Layout) -> List<PlacedSto
     }
   }
 
+  // A sign-off is in sight, and isn't red.
+  claim every placed in result {
+    every at in placed.stop.start..placed.stop.end {
+      if conversation.is_sign_off[at] { placed.mark == :customer }
+    }
+  }
+
   // A customer who was kept waiting is in sight and isn't red, and the slow answer is in sight too.
   claim every r, reply in conversation.messages {
     every q, question in conversation.messages {

@@ -69,6 +69,8 @@ fn message_entry(conversation: Conversation, at: Size, instead: Set<Text>, guess
   if not conversation.is_unanswered[at] {
     remarks: List<Text> = if guess is some(reply) {
       ["Taken as answered by message {reply + 1}."]
+    } else if conversation.is_sign_off[at] {
+      ["Needs no answer."]
     } else {
       []
     }
