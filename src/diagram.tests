@@ -103,6 +103,7 @@ test "a band that says no answer is behind each unanswered message, and nothing 
 test "each reply outside a fold has one arc, in the color of whoever replied" (sample: Sample) {
   seen = sample.read()
   var x_of = Map<Int, Int>(), repliers = Map<(Int, Int), List<Role>>()
+  var stated_by_agents = Set<(Int, Int)>()
   for stop in seen.stops {
     for number in stop.numbers { x_of[number] = stop.x }
   }
@@ -112,6 +113,9 @@ test "each reply outside a fold has one arc, in the color of whoever replied" (s
       (from, to) = (x_of[parent], x_of[number])
       if from != to {
         repliers.get_or_insert((min(from, to), max(from, to)), []).push(reply.content.role)
+        if reply.content.role == :agent and seen.story.sent[parent].guess != number {
+          stated_by_agents.add((min(from, to), max(from, to)))
+        }
       }
     }
   }
@@ -121,8 +125,12 @@ test "each reply outside a fold has one arc, in the color of whoever replied" (s
   for arc in arcs {
     roles = repliers[(arc.left, arc.right)]
     expect roles.has(arc.role) and (arc.role == :agent) == roles.has(:agent)
+    expect arc.is_guess == (arc.role == :agent and not stated_by_agents.has((arc.left, arc.right)))
     expect arc.y == seen.stops[0].y
   }
+
+  expect seen.page.named("text").any(label => label.text.starts_with("Guessed answer"))
+    == arcs.any(arc => arc.is_guess)
 }
 
 test "an arc passes outside the marks and the arcs that it encloses" (sample: Sample) {

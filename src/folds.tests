@@ -1,6 +1,6 @@
 import ./export { Role, Row }
 import ./instant { Instant }
-import ./reading { Reading, Sample }
+import ./reading { Live, Reading, Sample }
 import ./samples { rally, row }
 import ./stories { Scene, Story }
 
@@ -160,6 +160,7 @@ fn may_be_folded(story: Story, order: [Int], at: Int) -> Bool {
 
   before.tickets == message.tickets
     and before.channel == message.channel
+    and not message.is_sign_off
     and not replies.is_empty()
     and replies.all(((parent, reply)) => {
       parent < reply <= parent + 3
@@ -172,8 +173,12 @@ fn is_ordinary(story: Story, number: Int) -> Bool {
   story.sent[number].content.role != :note and not story.is_unanswered(number)
 }
 
-test "the folds are the runs of three or more routine messages" (scenes: List<Scene>, seed: u64) {
-  Reading { story, stops, .. } = Sample { scenes, seed, should_fold: true }.read()
+test "the folds are the runs of three or more routine messages" (
+  scenes: List<Scene>,
+  seed: u64,
+  live: Live,
+) {
+  Reading { story, stops, .. } = Sample { scenes, seed, should_fold: true, live }.read()
   order = stops.flat_map(stop => stop.numbers)
   verdicts = List.filled_by(order.size, at => may_be_folded(story, order, at))
   var expected = List<Int>()

@@ -34,5 +34,5 @@ test "the list has a line for each red mark in the picture, and no other" (sampl
     expected.add("{stop.caption}\t{rows[0].id}\t{sent}\t{tickets}\t{content.text}\n")
   }
 
-  expect list_of(story.rows) == expected
+  expect list_open(Conversation.of(story.rows, sample.live.channels())) == expected
 }

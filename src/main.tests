@@ -126,8 +126,10 @@ test "a reply to a missing or later message gets a warning, and answers nothing"
   })
 }
 
-fn expected_warnings(story: Story) -> List<Text> {
-  var lines = List<Text>()
+fn expected_warnings(story: Story, chat_channels: [Text]) -> List<Text> {
+  var lines = chat_channels
+    .filter(name => story.rows.all(row => row.channel != name))
+    .map(name => "arcs: warning: no row has the channel \"{name}\"")
   for row in story.rows {
     for id in row.replies_to {
       start = "arcs: warning: line {row.line}: it replies to \"{id}\", which"
@@ -147,11 +149,12 @@ test "a story's export gives its picture, and a warning for each bad reply" (sam
     with scenarios {
   seen = sample.read()
   with_tool(() => {
-    options = if sample.should_fold { "" } else { "--no-fold" }
+    chats = sample.live.channels().map(name => "--chat {name}").join(" ")
+    options = if sample.should_fold { chats } else { "{chats} --no-fold" }
     printed = run_command(options, input: seen.story.export())
     expect printed.exit_code == 0 and Page.of(printed.stdout) == seen.page
     expect printed.stderr.lines().map(line => "{line}")
-      == expected_warnings(seen.story) + ["arcs: {seen.summary()}"]
+      == expected_warnings(seen.story, sample.live.channels()) + ["arcs: {seen.summary()}"]
 
     listed = run_command("{options} --open", input: seen.story.export())
     expect listed.exit_code == 0 and listed.stderr == printed.stderr

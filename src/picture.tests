@@ -121,6 +121,7 @@ test "from the top down, no part of the picture runs into the next" (sample: Sam
     extent_of(page.with_class("title")),
     extent_of(page.elements.filter(element => element.text.contains(" unanswered, "))),
     extent_of(page.elements.filter(element => element.text == "Never answered")),
+    extent_of(page.elements.filter(element => element.text.starts_with("Guessed answer"))),
     extent_of(page.with_class("flag")),
     seen.arcs().map(arc => arc.y - arc.rise) + [line_y - mark_reach, line_y + mark_reach],
     extent_of(page.with_class("date")),

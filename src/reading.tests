@@ -9,7 +9,18 @@ import ./viewer { Element, Page, read_numbers }
 // No mark reaches farther from its center.
 pub const mark_reach = 21
 
-pub data Sample { scenes: List<Scene>, seed: u64, should_fold: Bool }
+pub data Sample { scenes: List<Scene>, seed: u64, should_fold: Bool, live: Live = :no_channel }
+
+// Which of a story's channels --chat names.
+pub type Live = no_channel | one_channel | both_channels
+
+pub fn Live.channels(self) -> List<Text> {
+  match self {
+    :no_channel => []
+    :one_channel => ["email"]
+    :both_channels => ["email", "chat"]
+  }
+}
 
 // `stops` go from left to right.
 pub data Reading { story: Story, page: Page, stops: List<SeenStop> }
@@ -20,7 +31,7 @@ pub data SeenStop { x: Int, y: Int, label: Text, caption: Text, row: Page, numbe
 
 pub fn Sample.read(self) -> Reading {
   story = Story.of(@scenes, @seed)
-  conversation = Conversation.of(story.rows)
+  conversation = Conversation.of(story.rows, @live.channels())
   page = Page.of(picture.draw(conversation, Layout.of(conversation, @should_fold)))
   legend = read_legend(page)
   groups = page.with_class("stop").sorted_by(group => group.x())
@@ -41,7 +52,8 @@ pub fn Sample.read(self) -> Reading {
     })
   }
 
-  Reading { story, page, stops }
+  order = stops.flat_map(stop => stop.numbers)
+  Reading { story: story.read_as_chat(@live.channels(), order), page, stops }
 }
 
 // Returns how the first mark looks, which is its classes and shapes, and what's written on it.
@@ -71,7 +83,7 @@ pub fn Reading.summary(self) -> Text { @page.elements[@page.with_class("title")[
 
 // An arc's ends are at the height `y`. It takes `bend` pixels to rise, and `rise` is negative if it
 // hangs below.
-pub data SeenArc { left: Int, right: Int, y: Int, rise: Int, bend: Int, role: Role }
+pub data SeenArc { left: Int, right: Int, y: Int, rise: Int, bend: Int, role: Role, is_guess: Bool }
 
 pub fn Reading.arcs(self) -> List<SeenArc> { @page.with_class("arc").map(path => read_arc(path)) }
 
@@ -93,9 +105,18 @@ fn read_arc(path: Element) -> SeenArc {
   expect falling == "{quarter} {right} {y}"
   expect 0 < 2 * bend <= right - left
 
-  role =
-    Role.from_name(path.attributes["class"].trim_prefix("arc ")) else panic("an arc has a role")
-  SeenArc { left: path.x() + left, right: path.x() + right, y: path.y() + y, rise, bend, role }
+  kind = path.attributes["class"].trim_prefix("arc ")
+  role = Role.from_name(kind.trim_suffix(" guess")) else panic("an arc has a role")
+  is_guess = path.has_class("guess")
+  SeenArc {
+    left: path.x() + left,
+    right: path.x() + right,
+    y: path.y() + y,
+    rise,
+    bend,
+    role,
+    is_guess,
+  }
 }
 
 pub fn SeenArc.could_cross(self, other: SeenArc) -> Bool {

@@ -8,8 +8,10 @@ import ./instant { Instant }
 
 // Random steps are seldom routine, so a story also has exchanges, in which the customer and an
 // agent take turns to reply to the message before. A delay is an exchange with a wait before its
-// middle answer.
-pub type Scene = message(Step) | exchange(Turns) | delay(Wait)
+// middle answer. A chat has short lines in one place, and few links.
+pub type Scene = message(Step) | exchange(Turns) | delay(Wait) | chat(ChatLines)
+pub type ChatLine = remark | question | thanks | unlinked_answer | linked_answer
+type ChatLines = List<ChatLine> where it.size <= 7
 type Turns = Int where 1 <= it <= 7
 
 pub data Step {
@@ -29,17 +31,26 @@ type Targets = List<Target> where it.size <= 3
 pub table Wait | minutes: Int {
   no_time      | 0
   a_minute     | 1
+  half_an_hour | 30
   hours        | 700
   a_day        | 1440
   over_a_day   | 1441
 }
 
-pub type Length = short | blank | long
+pub type Length = short | blank | long | question | thanks
 pub type Move = stay | new_ticket | new_channel
 pub type CopyKind = single | same_id | new_id
 
-// A message as it was sent. `parents` has the numbers of the other messages that it replies to.
-pub data Sent { content: Content, parents: Set<Int>, tickets: Set<Text>, channel: Text }
+// A message as it was sent. `parents` has the numbers of the other messages that it replies to,
+// even by a guess, and `guess` is the number of its own guessed answer.
+pub data Sent {
+  content: Content,
+  parents: Set<Int>,
+  tickets: Set<Text>,
+  channel: Text,
+  guess: Int? = none,
+  is_sign_off: Bool = false,
+}
 
 // Message n is `sent[n]`, and its rows have the id "m{n}" or "copy{n}".
 pub data Story { sent: List<Sent>, rows: List<Row> }
@@ -82,6 +93,13 @@ fn steps_of(scene: Scene) -> List<Step> {
     :delay(wait) => steps_of(:exchange(3))
       + [Step { role: :agent, targets: [:previous], wait }]
       + steps_of(:exchange(2))
+    :chat(lines) => lines.map(line => match line {
+      :remark => Step { role: :customer, targets: [] }
+      :question => Step { role: :customer, targets: [], length: :question }
+      :thanks => Step { role: :customer, targets: [], length: :thanks }
+      :unlinked_answer => Step { role: :agent, targets: [] }
+      :linked_answer => Step { role: :agent, targets: [:previous] }
+    })
   }
 }
 
@@ -105,6 +123,9 @@ fn content_of(step: Step, number: Int, minute: Int) -> Content {
     :short => "Text {number}"
     :blank => ""
     :long => "Text {number} goes on{" and on".repeat(20)}, and why?"
+    :question => "Text {number}?"
+    // The number is in punctuation, so that this is a sign-off and still no other message's copy.
+    :thanks => "Thanks{number.to_radix(2, 1).replace("0", ".").replace("1", "!")}"
   }
 
   Content {
@@ -164,9 +185,48 @@ pub fn number_of(id: Str) -> Int {
 
 pub fn Story.is_unanswered(self, number: Int) -> Bool {
   asked = @sent[number].content
-  asked.role == :customer and not @sent.any(reply => {
+  asked.role == :customer and not @sent[number].is_sign_off and not @sent.any(reply => {
     reply.parents.has(number) and reply.content.role == :agent and reply.content.time >= asked.time
   })
+}
+
+// Adds the guesses and the sign-offs. `order` has the story's numbers, as they stand on the line.
+pub fn Story.read_as_chat(self, channels: [Text], order: [Int]) -> Story {
+  var story = copy self
+  for at, number in order {
+    if not @is_unanswered(number) or not channels.has(@sent[number].channel) { continue }
+    guess = @guess_for(number, order[at + 1..])
+    story.sent[number].guess = guess
+    story.sent[number].is_sign_off =
+      guess is none and @sent[number].content.text.starts_with("Thanks")
+    if guess is some(reply) { story.sent[reply].parents.add(number) }
+  }
+
+  story
+}
+
+// This is the slow model of a guess, written from the rule as README.md gives it.
+fn Story.guess_for(self, number: Int, later: [Int]) -> Int? {
+  asked = @sent[number]
+  in_chat = later.filter(other => {
+    @sent[other].channel == asked.channel and @sent[other].tickets.has_any(asked.tickets)
+  })
+
+  next = try in_chat.find_where(other => @sent[other].content.role == :agent)
+  reply = in_chat[next]
+  between = in_chat[..next].filter(other => @sent[other].content.role == :customer)
+  is_blank = @rows.all(row => number_of(row.id) != reply or row.replies_to.is_empty())
+  fits = if asked.content.text.has('?') {
+    is_blank and not between.any(other => @sent[other].content.text.has('?'))
+  } else {
+    is_blank or between.any(other => @sent[reply].parents.has(other))
+  }
+
+  if fits and @sent[reply].content.time.second <= asked.content.time.second + 30m {
+    reply
+  } else {
+    none
+  }
 }
 
 pub fn Story.is_slow(self, reply: Int, parent: Int) -> Bool {

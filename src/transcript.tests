@@ -3,8 +3,9 @@ import ./export { Row }
 import ./folds { find_stops }
 import ./layout { Layout }
 import ./picture
-import ./reading { Reading, Sample }
+import ./reading { Reading, Sample, SeenStop }
 import ./samples { Letter, Name, rally, row, unlinked_rally }
+import ./stories { Story }
 import ./viewer { Element, Page }
 
 fn transcript_of(rows: [Row], chat_channels: [Text] = []) -> Text {
@@ -79,11 +80,18 @@ test "an unanswered message's row has all its words, and all that it got instead
       expect remark.contains("internal note") == roles.has(:note)
       expect remark.contains("automatic reply") == roles.has(:auto)
     } else {
-      expect words.size == 1 and remark.is_empty()
+      expect words.size == 1 and remark == expected_remark(story, stops, number)
       expect words[0] == text
         or (words[0].strip_suffix("…") is some(start) and text.starts_with(start))
     }
   }
+}
+
+fn expected_remark(story: Story, stops: [SeenStop], number: Int) -> Text {
+  if story.sent[number].is_sign_off { return "Needs no answer." }
+  guess = story.sent[number].guess else return ""
+  at = stops.flat_map(stop => stop.numbers).find(guess) else panic("it's on the line")
+  "Taken as answered by message {at + 1}."
 }
 
 test "only an unanswered message's row is highlighted" (sample: Sample) {
