@@ -16,7 +16,7 @@ data Options {
   file: cli.File?,   // the export, as CSV (default: standard input)
   out: cli.File?,    // save the picture or the list here (default: standard output)
   no_fold: Bool,     // show routine messages too
-  chat: List<Text>,  // read this channel as live chat, and guess its answers (may be repeated)
+  chat: List<Text>,  // read this channel as live chat, and guess its answers
   open: Bool,        // list the unanswered messages as text, in place of the picture
 }
 
