@@ -1,8 +1,9 @@
 // A customer's distinct messages in time order, with their replies, and which were never answered.
-import ./chats { chats_of, is_in_a_chat }
+import ./chats { chats_of, is_in_a_chat, share_a_chat }
 import ./export { Row }
 import ./guesses { find_guesses, fits_as_answer }
 import ./messages { Message, check_ids, counts_each_once, is_copy, merge_copies }
+import ./repeats { has_clear_ids }
 import ./replies {
   Link, are_all_links, find_links, has_every_reply, has_unique_ids, is_link, replies_to,
 }
@@ -95,14 +96,16 @@ pub fn Conversation.of(rows: [Row], chat_channels: [Text] = []) -> Conversation 
     counts_each_once(result.messages, rows) and result.chat_channels == chat_channels
   }
 
+  // The order doesn't depend on the channels.
+  claim if succeeds { result.messages == line_up(rows) }
+
   check_ids(rows)
-  var messages = merge_copies(rows)
-  ranks = thread_ranks(messages)
-  messages.sort_by(message => (message.content.time, ranks[message.copies[0].id]))
+  messages = line_up(rows)
   stated = find_links(messages)
-  var is_waiting = find_unanswered(messages, stated)
-  guessed = find_guesses(messages, stated, is_waiting, chat_channels)
-  for link in guessed { is_waiting[link.parent] = false }
+  needs_answer = find_unanswered(messages, stated)
+  guessed = find_guesses(messages, stated, needs_answer, chat_channels)
+  is_waiting = without_guessed(needs_answer, guessed)
+  prove every at in 0..messages.size { is_waiting[at] == lacks_answer(at, messages, chat_channels) }
 
   is_sign_off = List.filled_by(
     messages.size,
@@ -110,6 +113,27 @@ pub fn Conversation.of(rows: [Row], chat_channels: [Text] = []) -> Conversation 
   )
   is_unanswered = List.filled_by(messages.size, at => is_waiting[at] and not is_sign_off[at])
   Conversation { messages, chat_channels, links: stated + guessed, is_unanswered, is_sign_off }
+}
+
+fn line_up(rows: [Row]) -> List<Message> {
+  proved require has_clear_ids(rows)
+  claim counts_each_once(result, rows) and is_in_time_order(result) and has_unique_ids(result)
+
+  var messages = merge_copies(rows)
+  ranks = thread_ranks(messages)
+  messages.sort_by(message => (message.content.time, ranks[message.copies[0].id]))
+  messages
+}
+
+fn without_guessed(needs_answer: [Bool], guessed: [Link]) -> List<Bool> {
+  claim result.size == needs_answer.size
+  claim every at, is_waiting in result {
+    is_waiting == (needs_answer[at] and not any link in guessed { link.parent == at })
+  }
+
+  var is_waiting = copy needs_answer
+  for link in guessed { is_waiting[link.parent] = false }
+  is_waiting
 }
 
 fn closes_a_chat(message: Message, channels: [Text]) -> Bool {
@@ -177,4 +201,32 @@ pub proof fn no_question_is_forgotten(
   require asked.content.role == :customer and not has_public_reply(asked, rows)
   require not is_in_a_chat(conversation.messages[at], conversation.chat_channels)
   claim conversation.is_unanswered[at]
+}
+
+// Nothing that the customer couldn't have taken for an answer is guessed to be one.
+pub proof fn a_guess_is_an_agent_in_the_chat(conversation: Conversation, link: Link) {
+  require conversation.links.has(link) and link.is_guess
+  claim link.parent < link.reply < conversation.messages.size
+
+  spec asked = conversation.messages[link.parent]
+  spec reply = conversation.messages[link.reply]
+  claim asked.content.role == :customer and reply.content.role == :agent
+  claim share_a_chat(asked, reply, conversation.chat_channels)
+  claim asked.content.time <= reply.content.time
+  claim not reply.content.time.is_later_by_more_than(30m, asked.content.time)
+}
+
+// Naming a channel moves no message, turns none red, and clears none outside that channel.
+pub proof fn chat_only_clears_its_own(rows: [Row], channels: [Text]) {
+  claim if Conversation.of(rows) returns plain {
+    if Conversation.of(rows, channels) returns live { only_clears_chats(plain, live, channels) }
+  }
+}
+
+spec fn only_clears_chats(plain: Conversation, live: Conversation, channels: [Text]) -> Bool {
+  live.messages == plain.messages and every at, message in plain.messages {
+    if live.is_unanswered[at] != plain.is_unanswered[at] {
+      plain.is_unanswered[at] and any row in message.copies { channels.has(row.channel) }
+    }
+  }
 }

@@ -1,5 +1,5 @@
 // Guesses which agent's message in a live chat answers a customer's, where no reply says so.
-import ./chats { Chat, chats_of, find_next, share_a_chat }
+import ./chats { Chat, find_chats, find_next, share_a_chat }
 import ./messages { Message }
 import ./replies { Link, are_all_links, replies_to }
 
@@ -80,33 +80,57 @@ pub fn find_guesses(
   }
 
   if channels.is_empty() { return [] }
-  chats = messages.map(message => chats_of(message, channels))
-  is_question = messages.map(message => {
-    message.content.role == :customer and has_question_mark(message.content.text)
-  })
-
+  chats = find_chats(messages, channels)
   next_agent = find_next(chats, messages.map(message => message.content.role == :agent))
-  next_question = find_next(chats, is_question)
+  next_question = find_next(chats, messages.map(message => is_question(message)))
   links_from = links.group_by(link => link.reply)
   var guesses = List<Link>()
   for parent, reply in next_agent {
-    if not needs_answer[parent] or reply == messages.size { continue }
-    asked = messages[parent].content
-    if messages[reply].content.time.is_later_by_more_than(longest_wait, asked.time) { continue }
-
-    is_unlinked = messages[reply].copies.all(row => row.replies_to.is_empty())
-    fits = if has_question_mark(asked.text) {
-      is_unlinked and next_question[parent] > reply
-    } else {
-      is_unlinked
-        or (links_from.get(reply) is some(stated)
-          and stated.any(link => answers_follow_up(link, parent, messages, chats)))
+    invariant every link in guesses {
+      link.is_guess
+        and fits_as_answer(link.reply, link.parent, messages, channels)
+        and needs_answer[link.parent]
     }
 
-    if fits { guesses.push(Link { parent, reply, is_guess: true }) }
+    invariant every q in 0..parent {
+      every r in 0..messages.size {
+        if needs_answer[q] and fits_as_answer(r, q, messages, channels) {
+          any link in guesses { link.parent == q and link.reply == r }
+        }
+      }
+    }
+
+    prove every r in 0..messages.size {
+      is_next_agent(r, parent, messages, channels) == (r == reply)
+    }
+
+    if not needs_answer[parent] or reply == messages.size { continue }
+
+    has_rival = next_question[parent] < reply
+    prove has_rival == has_rival_question(reply, parent, messages, channels)
+    is_follow_up_named = links_from.get(reply) is some(stated)
+      and stated.any(link => answers_follow_up(link, parent, messages, chats))
+    prove is_follow_up_named == names_a_follow_up(reply, parent, messages, channels)
+    if may_answer(messages[reply], messages[parent], has_rival, is_follow_up_named) {
+      guesses.push(Link { parent, reply, is_guess: true })
+    }
   }
 
   guesses
+}
+
+fn may_answer(reply: Message, asked: Message, has_rival: Bool, is_follow_up_named: Bool) -> Bool {
+  if reply.content.time.is_later_by_more_than(longest_wait, asked.content.time) { return false }
+  is_unlinked = reply.copies.all(row => row.replies_to.is_empty())
+  if has_question_mark(asked.content.text) {
+    is_unlinked and not has_rival
+  } else {
+    is_unlinked or is_follow_up_named
+  }
+}
+
+fn is_question(message: Message) -> Bool {
+  message.content.role == :customer and has_question_mark(message.content.text)
 }
 
 // Customers type in bursts, and an agent often replies only to the last line of one.
