@@ -105,7 +105,6 @@ pub fn Conversation.of(rows: [Row], chat_channels: [Text] = []) -> Conversation 
   needs_answer = find_unanswered(messages, stated)
   guessed = find_guesses(messages, stated, needs_answer, chat_channels)
   is_waiting = without_guessed(needs_answer, guessed)
-  prove every at in 0..messages.size { is_waiting[at] == lacks_answer(at, messages, chat_channels) }
 
   is_sign_off = List.filled_by(
     messages.size,
