@@ -5,12 +5,14 @@
     stet build
     tmp/main examples/complaint.csv -o tmp/complaint.svg
     tmp/main --no-fold < examples/complaint.csv > tmp/unfolded.svg
+    tmp/main examples/complaint.csv --chat chat -o tmp/guessed.svg
+    tmp/main examples/complaint.csv --chat chat --open
 
 Warnings and a summary go to standard error:
 
     arcs: 25 messages, 3 unanswered, 3 duplicates removed, 10 folded, 0 crossings
 
-It exits with 1 for a bad export, 2 for a bad option or a file that it can't read, and 3 if it can't write the picture.
+It exits with 1 for a bad export, 2 for a bad option or a file that it can't read, and 3 if it can't write the picture or the list.
 
 ## The export
 It's a UTF-8 CSV file with a header. The columns may come in any order, and others are ignored.
@@ -32,18 +34,48 @@ Merges don't always keep ids, so that rule is a guess, and it can be wrong both 
 - Words sent twice at one instant count as one message if one replies to nothing, if they're in different tickets, or if their parents are alike too. It gets the links and the answers of both, which can hide an unanswered one.
 - A renumbered copy counts twice if it has no text, if a merge gives it a new parent in the same ticket, or if a merge changes the links of words that were said twice.
 
-A customer's message is **answered** if an `agent` message that isn't dated before it replies to it, or to a copy of it. Only a direct reply counts, and not one to the customer's next message or to a note. So a closing "Thanks!" is red too.
+A customer's message is **answered** if an `agent` message that isn't dated before it replies to it, or to a copy of it. Only a direct reply counts, and not one to the customer's next message or to a note. So a closing "Thanks!" is red too, unless it's in a live chat.
 
 An answer is **slow** if it's dated more than 24 hours after that message, even if another came sooner. Neither it nor the message is folded. The message still counts as answered, and isn't red.
+
+## Live chat
+`--chat NAME` says that a channel is live chat, and may be repeated. Names are compared exactly, and one that no row has gets a warning. Two messages share a chat if each has a row with the same named channel and the same ticket. Rows with no ticket count as one ticket.
+
+A customer's message that has no answer may get a **guessed answer**. That can only be the next agent's message on the line that shares a chat with it, and it must be dated at most 30 minutes later.
+- If the customer's text has no question mark (`?`, `？` or `؟`), the agent's `reply_to` must be blank in every copy, or name a customer's message that comes between them and shares a chat with the first.
+- If it has one, `reply_to` must be blank in every copy, and no such message between them may have a question mark too.
+
+A guess counts as a reply and an answer everywhere. Its arc is an agent's with dashes and dots, and the customer's row says "Taken as answered by message 10."
+
+A customer's message in a chat that still has no answer is a **sign-off** if it's only "ok", "okay", "great", "thanks", "thank you" or "bye", or several of them, in any case and with spaces, commas, periods or `!` between and around them. It isn't red or folded, and its row says "Needs no answer."
+
+Nothing reads what the agent wrote, so **a guess can be wrong**. These hide an open question:
+- The agent's next message is "One moment", a goodbye, or about something else.
+- A question has no question mark, or one message asks two things. A reply to any later line of the burst then clears it.
+- Of two questions in a row, the agent answers the first. The second is cleared, and the first stays red.
+- Several customers' chats share a ticket, or have none, so an answer to one clears another's.
+- "ok" means "yes, go ahead", and somebody still has to act.
+
+A guess can be folded, so use `--no-fold` to check them all. The other way around, an answered message stays red if its unlinked answer took over 30 minutes or came in another channel or ticket. So does the first of two questions that got one answer, and a goodbye in any other words.
+
+## What's still open
+`--open` prints plain text in place of the picture, with or without `--chat`, and `--out` saves it. Each red message has a line, in the picture's order, with five fields between tabs: its number in the picture, its first row's id, its time in UTC, its tickets with `;` between them, and its whole text.
+
+    23	e13	2027-01-06 08:45	4711	Is there any news about the double charge?
+
+Control characters are replaced. With nothing open, the list is empty and the exit code is 0.
 
 ## What's proved
 For any rows that were read:
 - Every row is in exactly one message, along with all of its copies and nothing else. Those rows are refused exactly when one id names two different messages.
 - Every message has one place on the line, and none is to the left of an earlier one.
-- A customer's message has the "never answered" mark, and stands in a "no answer" band, exactly when it has no answer, as defined above. So a note never counts as one. No other message stands in a band, and each has its own role's mark or is in a fold.
-- A fold never holds an unanswered message, a note, or the first or last message.
+- A customer's message has the "never answered" mark, and stands in a "no answer" band, exactly when it has no answer, stated or guessed, and isn't a sign-off, as defined above. So a note never counts as one. No other message stands in a band, and each has its own role's mark or is in a fold.
+- The guessed answers are exactly those defined above. So each is a later agent's message in the same chat, within 30 minutes, and never a note or an automatic reply. Spotting a question mark, or a sign-off's words, is only tested.
+- `--chat` never changes the order, never turns a message red, and never clears one that has no row in a named channel.
+- The messages picked for `--open` are exactly the red ones, each once and in order. Writing their lines is only tested.
+- A fold never holds an unanswered message, a sign-off, a note, or the first or last message.
 - A fold never holds a slow answer, or the message that waited for it. They have the usual agent's and customer's marks.
-- Each reply has one arc between its place and its parent's, unless both are in the same fold, and there are no other arcs. An arc has the role of a reply that it stands for, and is an agent's if any of them is.
+- Each reply, stated or guessed, has one arc between its place and its parent's, unless both are in the same fold, and there are no other arcs. An arc has the role of a reply that it stands for, and is an agent's if any of them is. It's marked as a guess exactly when it stands for one and for no agent's stated reply.
 - If those arcs can be split between the two sides without crossings, they are. The count of crossings is 0 exactly when there are none.
 - An arc is higher than each arc that it encloses on its side.
 
@@ -54,9 +86,11 @@ The proofs start after the CSV is read. They stop at src/placement.stet, where e
 ## What's only tested
 - **Writing the SVG.** The tests generate conversations, read their pictures back, and compare them with what happened: the place and kind of each mark, band and arc, the times, the tickets, the list and the summary's counts. They also check the colors in the style sheet, and that all of it is on the page. No test opens a browser. The widths of text are estimates, which are checked against Chromium's for common Latin, Greek and Cyrillic, and for the widest other letters of Liberation Sans and DejaVu Sans. Those have no Indic, Thai or East Asian letters, so such text, or a wider font, could still overlap.
 - That each row of the list names all of its channels and tickets, in full up to 40 letters, and that none of its text overlaps.
+- Which texts have a question mark or only a sign-off's words, the look of a guessed arc, its legend, and the remarks.
+- The lines of `--open`, which are compared with the red marks in generated pictures.
 - Reading the CSV, the warnings, the exit codes, and that `--out` doesn't overwrite the export.
 - The order of messages at one instant, which routine messages are folded, and which side an arc takes when it can't cross another.
 
 When crossings can't be avoided, arcs change sides until no single move helps. That's tested too, and doesn't always leave the fewest possible.
 
-100,000 messages take about a second if replies come soon. The time grows with the square of the number of arcs that overlap, so they take 30 seconds if all reply to the first, and 45 if each replies to a random earlier one. 400 messages that each reply to every earlier one take 20 seconds.
+100,000 messages take about a second if replies come soon, whether they're stated or guessed. The time grows with the square of the number of arcs that overlap, so they take 30 seconds if all reply to the first or one agent's message answers them all, and 45 if each replies to a random earlier one. 400 messages that each reply to every earlier one take 20 seconds. `--open` counts the crossings too, for its summary, so it's as slow on those.
