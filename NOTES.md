@@ -1,20 +1,23 @@
 # Notes
 
 ## Open questions about the spec
-1. Should `--chat ""` name the rows that have no channel? For now it names none and gets the warning, so that an unset shell variable can't clear a red message. So an export with no `channel` column can't be read as chat.
+1. Should `--fold-before` fold an old sign-off, or an old slow answer and the message that waited for it? Its ticket says that old messages are routine however they're linked, but doesn't name rules 4 and 7 below. So those stay in sight, as an unanswered message does, and split the earlier history into several folds.
+2. An old fold's row names its channels and tickets "in the order first seen on the line". Is that within the fold, or from the start of the line? For now it's within the fold, so a later fold's row may differ from the order of the lanes.
 
 ## Rules that must always hold
 1. Messages are shown in time order.
 2. Each distinct message is counted once: none is lost, and no copy is counted again.
 3. A customer's message is highlighted exactly when it has no answer, stated or guessed, and isn't a sign-off. An internal note never counts as an answer.
-4. An unanswered message is never folded away, and nor is a sign-off.
+4. An unanswered message is never folded away, and nor is a sign-off, however old it is.
 5. If the arcs can be split between the two sides without crossings, they are.
 6. An arc is drawn higher than every arc that it encloses on its side.
-7. No fold holds a slow reply, or the customer's message that waited for it.
+7. No fold holds a slow reply, or the customer's message that waited for it, however old they are.
 8. Every row of the list shows in full each of its tickets' names that has 40 letters or fewer.
 9. A guessed answer is always a later agent's message in the same chat, within 30 minutes, and never a note or an automatic reply.
 10. `--chat` never turns a message red, never clears one that has no row in a named channel, and never changes the order.
 11. `--open` lists exactly the messages that are red in the picture, each once.
+12. `--fold-before` never folds a message dated at or after its time that would be in sight without it.
+13. `--fold-before` never changes a message's number, or the lines that `--open` prints.
 
 ## Other rules
 - Whitespace in a cell doesn't matter: each run of it is one space. Column names and roles may be in any case, but ids, senders and texts are compared exactly.
@@ -26,8 +29,9 @@
 - Times are read to the nanosecond, leap seconds included, and shown in UTC. The line's stops are evenly spaced, whatever the time between them.
 - A guess's 30 minutes go by the clock in UTC, to the nanosecond. A `reply_to` is blank if it has no id, so one that names a missing message, or its own, isn't. If it has several, in any of its copies, it's enough that one names a customer's message in between.
 - A "thanks" that has a guessed answer is answered, and so isn't a sign-off. A sign-off's words are in ASCII letters, with only a space inside "thank you".
-- A `--chat` name that no row has gets one warning, however often it's given, before the warnings about lines.
-- A fold is three or more routine messages in a row. A message is routine if it replies or is replied to, by a stated reply or a guessed answer, and each of those replies comes within three places, and neither touches nor skips a note or an unanswered message. The first and last messages are never folded, and nor is one whose tickets or channels differ from those of the one before it. A sign-off isn't routine, but a reply may touch or skip it.
+- A `--chat` name that no row has gets one warning, however often it's given, before the warnings about lines. `--chat ""` names no channel and gets that warning, so an export with no `channel` column can't be read as chat.
+- A fold is three or more routine messages in a row, which are all old or all newer. A message is old if it's dated before `--fold-before`'s time, to the nanosecond, and without that option none is. An old message is routine unless rule 4 or 7 keeps it in sight.
+- A newer message is routine if it replies or is replied to, by a stated reply or a guessed answer, and each of those replies comes within three places, and neither touches nor skips a note or an unanswered message. But it isn't if it's the first or the last, or if its tickets or channels differ from those of the one before it. A sign-off isn't routine, but a reply may touch or skip it. Old messages count in all of this as they would without the option, so a reply to a folded note stays in sight.
 - An agent's public reply to a customer's message, or to a copy of it, is slow if it's dated more than 24 hours later, even if another reply came sooner. The hours go by the clock in UTC, so a leap second adds nothing. Those two messages are never folded, but unlike a note, they don't keep their neighbors out of a fold.
 - Sides are chosen after folding. Replies between the same two stops share one arc, which is drawn as an agent's if any of them is. It has dashes and dots if every agent's reply among them is a guess, and the legend explains that only if such an arc is drawn.
 - An agent's arc goes above the line and anyone else's below, unless it could cross another.
