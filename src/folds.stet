@@ -1,10 +1,12 @@
-// Folds routine back-and-forth, so that what went wrong stands out.
+// Folds routine back-and-forth and the earlier history, so that what went wrong stands out.
 import ./conversation { Conversation }
+import ./instant { Instant }
 import ./messages { Message }
 import ./replies { Link, replies_to }
 
 // One place on the line. It holds the messages start..end, and is a fold if that's more than one.
-pub data Stop { start: Size, end: Size } where start < end
+// Either all of them are old or none is.
+pub data Stop { start: Size, end: Size, is_old: Bool } where start < end
 
 pub fn Stop.size(self) -> Int { @end - @start }
 pub fn Stop.is_fold(self) -> Bool { @size() > 1 }
@@ -70,8 +72,25 @@ pub spec fn hides_no_slow_answer(fold: Stop, messages: [Message]) -> Bool {
   }
 }
 
-pub fn find_stops(conversation: Conversation, should_fold: Bool) -> List<Stop> {
+// Says that an old stop holds only messages dated before the time, and any other holds none.
+pub spec fn marks_old(stops: [Stop], messages: [Message], fold_before: Instant?) -> Bool {
+  every stop in stops {
+    every at, message in messages {
+      if stop.holds(at) {
+        stop.is_old == (fold_before is some(time) and message.content.time < time)
+      }
+    }
+  }
+}
+
+// Messages dated before `fold_before` are old. `should_fold` is only about the newer ones.
+pub fn find_stops(
+  conversation: Conversation,
+  should_fold: Bool,
+  fold_before: Instant? = none,
+) -> List<Stop> {
   claim covers(result, conversation.messages.size)
+  claim marks_old(result, conversation.messages, fold_before)
 
   // An unanswered message is never folded away, and nor is a sign-off.
   claim folds_none_of(result, conversation.is_unanswered)
@@ -79,33 +98,60 @@ pub fn find_stops(conversation: Conversation, should_fold: Bool) -> List<Stop> {
 
   claim every stop in result {
     if stop.end > stop.start + 1 {
-      should_fold
-        and stop.end >= stop.start + 3
-        and hides_no_note_or_end(stop, conversation.messages)
+      stop.end >= stop.start + 3
+        and (stop.is_old or (should_fold and hides_no_note_or_end(stop, conversation.messages)))
         and hides_no_slow_answer(stop, conversation.messages)
     }
   }
 
-  is_routine = find_routine(conversation)
+  is_old =
+    conversation.messages.map(message => fold_before is some(time) and message.content.time < time)
+  (if_old, if_newer) = (find_settled(conversation), find_routine(conversation))
+  is_routine = List.filled_by(is_old.size, at => if is_old[at] {
+    if_old[at]
+  } else {
+    should_fold and if_newer[at]
+  })
+
+  fold_runs(is_routine, is_old)
+}
+
+fn fold_runs(is_routine: [Bool], is_old: [Bool]) -> List<Stop> {
   var stops = List<Stop>(), start = 0
   while start < is_routine.size {
     // The stops so far hold just the messages before start.
     invariant covers(stops, start) and 0 <= start <= is_routine.size
 
     var end = start
-    while should_fold and end < is_routine.size and is_routine[end] { end += 1 }
+    while end < is_routine.size and is_routine[end] and is_old[end] == is_old[start] { end += 1 }
 
     if end - start < smallest_fold { end = start + 1 }
-    stops.push(Stop { start, end })
+    stops.push(Stop { start, end, is_old: is_old[start] })
     start = end
   }
 
   stops
 }
 
-// A message is routine if it has replies or is one, and all of those links are routine. The first
-// and last messages stay in sight, and so does each move to another ticket or channel. So does a
-// sign-off, though it doesn't stand out, which would keep its neighbors in sight too.
+// An old message is routine if it's settled, which is all but those that no fold may hold: an
+// unanswered message, a sign-off, and a slow answer with its question.
+fn find_settled(conversation: Conversation) -> List<Bool> {
+  var is_settled = List.filled_by(
+    conversation.messages.size,
+    at => not conversation.is_unanswered[at] and not conversation.is_sign_off[at],
+  )
+  for link in conversation.links {
+    if is_slow_answer(conversation, link) {
+      (is_settled[link.parent], is_settled[link.reply]) = (false, false)
+    }
+  }
+
+  is_settled
+}
+
+// A newer message is routine if it has replies or is one, and all of those links are routine. The
+// first and last messages stay in sight, and so does each move to another ticket or channel. So
+// does a sign-off, though it doesn't stand out, which would keep its neighbors in sight too.
 fn find_routine(conversation: Conversation) -> List<Bool> {
   claim result.size == conversation.messages.size
   claim every at, is_routine in result { not (is_routine and conversation.is_unanswered[at]) }

@@ -1,7 +1,7 @@
 import ./export { Role, Row }
 import ./instant { Instant }
 import ./reading { Live, Reading, Sample }
-import ./samples { rally, row }
+import ./samples { at_minute, chat_row, rally, row }
 import ./stories { Scene, Story }
 
 fn sizes(rows: [Row], should_fold: Bool = true) -> List<Int> {
@@ -135,6 +135,56 @@ test "a sign-off stays in sight, but not what it replies to, or a reply that ski
 
   expect find_stops(Conversation.of(rows, ["chat"]), true).map(stop => stop.size())
     == [1, 4, 1, 4, 1]
+}
+
+fn sizes_before(minute: Int, rows: [Row], should_fold: Bool = true) -> List<Int> {
+  find_stops(Conversation.of(rows, ["chat"]), should_fold, at_minute(minute))
+    .map(stop => stop.size())
+}
+
+test "old messages fold, whatever their roles, places and links, even the first and the last" {
+  rows = [
+    row("q", 0, :customer, ticket: "T1"),
+    row("ack", 1, :auto),
+    row("n", 2, :note, "q", ticket: "T2"),
+    chat_row("early", 3, :agent, "a"),
+    row("a", 4, :agent, "q n gone"),
+  ]
+  expect sizes_before(5, rows, each(true, false)) == [5]
+  expect sizes_before(5, []).is_empty()
+}
+
+fn sizes_of_ten_before(minute: Int, should_fold: Bool) -> List<Int> {
+  sizes_before(minute, rally(10), should_fold)
+}
+
+// A message at the very time is newer, and each side of it needs three of its own to fold.
+test sizes_of_ten_before {
+  0, true  => [1, 8, 1]
+  2, true  => [1, 1, 7, 1]
+  3, true  => [3, 6, 1]
+  6, true  => [6, 3, 1]
+  7, true  => [7, 1, 1, 1]
+  9, true  => [9, 1]
+  10, true => [10]
+  6, false => [6, 1, 1, 1, 1]
+}
+
+test "an old unanswered message or sign-off stays in sight, but its neighbors don't" {
+  rows = rally(10) + [chat_row(each("why?", "thanks"), 4, :customer, "m3")]
+  expect sizes_before(99, rows) == [5, 1, 5]
+}
+
+test "an old slow answer stays in sight, and so does its question, even if the answer is newer" {
+  expect sizes_before(9999, delayed_rally(12, 5, 24h + 1s)) == [4, 1, 1, 6]
+  expect sizes_before(5, delayed_rally(12, 5, 24h + 1s)) == [4, 1, 1, 5, 1]
+  expect sizes_before(9999, delayed_rally(12, 5, 24h)) == [12]
+}
+
+test "a newer reply to a folded note stays in sight" {
+  var rows = rally(10) + [row("n", 2, :note)]
+  rows[4].replies_to.push("n")
+  expect sizes_before(4, rows) == [5, 1, 4, 1]
 }
 
 test "a fold holds no note and nothing unanswered" (scenes: List<Scene>) {

@@ -2,9 +2,10 @@
 import ./conversation { Conversation }
 import ./export { Role }
 import ./folds {
-  Stop, covers, find_stops, folds_none_of, hides_no_note_or_end, hides_no_slow_answer,
+  Stop, covers, find_stops, folds_none_of, hides_no_note_or_end, hides_no_slow_answer, marks_old,
 }
 import ./heights { are_nested, choose_levels }
+import ./instant { Instant }
 import ./replies { Link }
 import ./sides { choose_sides, count_crossings, has_no_crossings }
 import ./spans { Side, Span }
@@ -72,7 +73,7 @@ pub spec fn Layout.is_for(self, conversation: Conversation) -> Bool {
     and folds_none_of(@stops, conversation.is_sign_off)
     and (every stop in @stops {
       if stop.end > stop.start + 1 {
-        hides_no_note_or_end(stop, conversation.messages)
+        (stop.is_old or hides_no_note_or_end(stop, conversation.messages))
           and hides_no_slow_answer(stop, conversation.messages)
       }
     })
@@ -80,10 +81,15 @@ pub spec fn Layout.is_for(self, conversation: Conversation) -> Bool {
     and @every_reply_has_an_arc(conversation)
 }
 
-pub fn Layout.of(conversation: Conversation, should_fold: Bool) -> Layout {
+pub fn Layout.of(
+  conversation: Conversation,
+  should_fold: Bool,
+  fold_before: Instant? = none,
+) -> Layout {
   claim result.is_for(conversation)
+  claim marks_old(result.stops, conversation.messages, fold_before)
 
-  stops = find_stops(conversation, should_fold)
+  stops = find_stops(conversation, should_fold, fold_before)
   arcs = find_arcs(conversation, stops)
   spans = arcs.keys().sorted_by(span => span.order())
   links = spans.map(span => arcs[span])

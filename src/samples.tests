@@ -3,17 +3,14 @@ import ./export { Content, Role, Row }
 import ./instant { Instant }
 import ./spans { Span }
 
+pub fn at_minute(minute: Int) -> Instant { Instant { second: Moment.from_seconds(60 * minute) } }
+
 // Returns a row whose text is its id, so that it's a copy of no row with another id.
 pub fn row(id: Str, minute: Int, role: Role, replies_to: Str = "", ticket: Str = "") -> Row {
   Row {
     line: 0,
     id,
-    content: Content {
-      time: Instant { second: Moment.from_seconds(60 * minute) },
-      sender: role.name,
-      role,
-      text: id,
-    },
+    content: Content { time: at_minute(minute), sender: role.name, role, text: id },
     replies_to: replies_to.words().map(parent => "{parent}"),
     ticket,
     channel: "",
