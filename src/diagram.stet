@@ -5,6 +5,7 @@ import time
 import ./conversation { Conversation }
 import ./layout { Layout }
 import ./marks { caption }
+import ./messages { tickets_of }
 import ./placement {
   Arc, Band, PlacedStop, arc_height, gutter, pitch, place_arcs, place_bands, place_stops,
 }
@@ -92,12 +93,11 @@ fn draw_times(conversation: Conversation, stops: [PlacedStop], top: Int) -> List
   labels
 }
 
-// Returns the x of each stop that a ticket holds. The messages of a fold are all in the same
-// tickets.
+// For each ticket, returns the x of each stop that has a message in it.
 fn dots_by_ticket(conversation: Conversation, stops: [PlacedStop]) -> Map<Text, List<Int>> {
   var lanes = Map<Text, List<Int>>()
   for placed in stops {
-    for ticket in conversation.messages[placed.stop.start].tickets() {
+    for ticket in tickets_of(conversation.messages[placed.stop.start..placed.stop.end]) {
       lanes.get_or_insert(ticket, []).push(placed.x)
     }
   }

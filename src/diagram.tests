@@ -1,7 +1,7 @@
 import ./export { Role }
 import ./picture
 import ./reading { Reading, Sample, SeenArc, mark_reach }
-import ./samples { Name, rally, row }
+import ./samples { Name, at_minute, rally, row }
 import ./viewer { Element, Page }
 
 test "a merged message has a dot in each of its tickets, and each day is named once" {
@@ -19,6 +19,16 @@ test "a merged message has a dot in each of its tickets, and each day is named o
   svg = draw(conversation, layout).svg.into_text()
   expect svg.count("class='dot'") == 3
   expect svg.count(">1 Jan<") == 1 and svg.count(">2 Jan<") == 1 and svg.contains(">00:02<")
+}
+
+test "an old fold has one dot in each of its tickets" {
+  var rows = rally(6)
+  for at, ticket in ["T2", "", "T1", "T2", "T3", "T1"] { rows[at].ticket = ticket }
+  conversation = Conversation.of(rows)
+  stops = place_stops(conversation, Layout.of(conversation, true, at_minute(4)))
+  lanes = dots_by_ticket(conversation, stops)
+  expect lanes.keys() == ["T2", "T1", "T3"]
+  expect lanes["T2"] == [stops[0].x] and lanes["T1"] == [stops[0].x, stops[2].x]
 }
 
 test "the marks are painted over the line and the arcs, so that their numbers can be read" {

@@ -8,6 +8,15 @@ pub data Message { content: Content, copies: List<Row> }
 pub fn Message.tickets(self) -> Set<Text> { given(@copies.map(row => row.ticket)) }
 pub fn Message.channels(self) -> Set<Text> { given(@copies.map(row => row.channel)) }
 
+// These name each ticket or channel of any of the messages, in the order first seen.
+pub fn tickets_of(messages: [Message]) -> Set<Text> {
+  given(messages.flat_map(message => message.copies.map(row => row.ticket)))
+}
+
+pub fn channels_of(messages: [Message]) -> Set<Text> {
+  given(messages.flat_map(message => message.copies.map(row => row.channel)))
+}
+
 fn given(cells: [Text]) -> Set<Text> { Set.of(cells.filter(cell => not cell.is_empty())) }
 
 // A merged ticket may give its copies new ids, so the words decide, unless they were said twice. A

@@ -4,6 +4,7 @@ import ./conversation { Conversation }
 import ./diagram { Block }
 import ./folds { Stop }
 import ./marks { Mark, caption }
+import ./messages { channels_of, tickets_of }
 import ./typeset { fit, shorten_name, wrap }
 import ./wording
 
@@ -48,10 +49,9 @@ pub fn draw(conversation: Conversation, stops: [Stop]) -> Block {
   Block { svg: Html.join(rows), width: width + extra, height: y }
 }
 
-// The messages of a fold are all in the same channels and tickets.
 fn place_names(conversation: Conversation, stop: Stop) -> List<Text> {
-  first = conversation.messages[stop.start]
-  first.channels().keys() + first.tickets().keys()
+  held = conversation.messages[stop.start..stop.end]
+  channels_of(held).keys() + tickets_of(held).keys()
 }
 
 // A name is never split over lines, so that it can be searched for and copied. If one is wider than
@@ -94,11 +94,12 @@ fn message_entry(conversation: Conversation, at: Size, instead: Set<Text>, guess
 fn fold_entry(conversation: Conversation, stop: Stop) -> Entry {
   held = conversation.messages[stop.start..stop.end]
   last = held[held.size - 1].content.time.second
+  what = if stop.is_old { "earlier history" } else { "routine back-and-forth" }
   Entry {
     sender: Set.of(held.map(message => message.content.sender)).keys().join(", "),
     lines: [],
     remarks: [
-      "Messages {stop.start + 1} to {stop.end}: routine back-and-forth until {wording.day(last)}, {wording.clock(last)}.",
+      "Messages {stop.start + 1} to {stop.end}: {what} until {wording.day(last)}, {wording.clock(last)}.",
     ],
   }
 }

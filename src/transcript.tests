@@ -1,10 +1,11 @@
 import time
 import ./export { Row }
 import ./folds { find_stops }
+import ./instant { Instant }
 import ./layout { Layout }
 import ./picture
 import ./reading { Reading, Sample, SeenStop }
-import ./samples { Letter, Name, rally, row, unlinked_rally }
+import ./samples { Letter, Name, at_minute, rally, row, unlinked_rally }
 import ./stories { Story }
 import ./viewer { Element, Page }
 
@@ -111,9 +112,9 @@ test "a question after a row of dashes stays on the page" {
   }
 }
 
-fn page_of(rows: [Row]) -> Page {
+fn page_of(rows: [Row], fold_before: Instant? = none) -> Page {
   conversation = Conversation.of(rows)
-  Page.of(picture.draw(conversation, Layout.of(conversation, true)))
+  Page.of(picture.draw(conversation, Layout.of(conversation, true, fold_before)))
 }
 
 fn list_on(page: Page) -> List<Page> { page.with_class("row").map(group => page.inside(group)) }
@@ -147,16 +148,38 @@ test "each row says which tickets its message is in" {
   ]
 }
 
+test "an old fold is called earlier history, and a newer one isn't" {
+  expect page_of(rally(8), at_minute(4)).with_class("remark").map(remark => remark.text) == [
+    "Messages 1 to 4: earlier history until 1 Jan, 00:03.",
+    "Messages 5 to 7: routine back-and-forth until 1 Jan, 00:06.",
+  ]
+}
+
+test "an old fold names its channels and then its tickets, in the line's order, not the export's" {
+  var rows = rally(4)
+  for at, ticket in ["", "T2", "T1", "T2"] { rows[at].ticket = ticket }
+  for at, channel in ["sms", "", "sms", "chat"] { rows[at].channel = channel }
+  rows.push(Row { ..rows[3], ticket: "T0" })
+  expect list_on(page_of(rows.reversed(), at_minute(4)))
+      .map(listed => names_shown(listed).join(" "))
+    == ["sms chat T2 T1 T0"]
+}
+
 data Place { channel: Name, ticket: Name }
 type Places = List<Place> where it.size <= 6
 
-// Returns a picture with three rows: a message and a fold that are in all the `answered` places,
-// and a question that's in all the `forgotten` ones.
+// Returns a picture with four rows. An old fold has a note from each of the `answered` places. A
+// message and a newer fold are in all of those, and a question is in all the `forgotten` ones.
 fn page_of_places(answered: [Place], forgotten: [Place]) -> Page {
   var question = row("q", 9, :customer)
   question.content.text = "Why? ".repeat(30)
-  page = page_of(copied_to(answered, rally(6)) + copied_to(forgotten, [question]))
-  expect page.with_class("row").map(group => group.has_class("fold")) == [false, true, false]
+  var notes = ["x", "y", "z"].map(id => row(id, -1, :note))
+  for at, place in answered { notes += copied_to([place], [row("n{at}", -1, :note)]) }
+  rows = notes
+    + copied_to(answered, [row("ack", 0, :auto)] + rally(6))
+    + copied_to(forgotten, [question])
+  page = page_of(rows, at_minute(0))
+  expect page.with_class("row").map(group => group.has_class("fold")) == [true, false, true, false]
   page
 }
 
@@ -185,7 +208,7 @@ test "it's the 41st letter of a name that's cut, however wide the letters are" {
 
 fn expect_all_names(answered: [Place], forgotten: [Place]) {
   for at, listed in list_on(page_of_places(answered, forgotten)) {
-    places = if at < 2 { answered } else { forgotten }
+    places = if at < 3 { answered } else { forgotten }
     names = Map.of(places, place => (place.channel.written(), place.channel)).values()
       + Map.of(places, place => (place.ticket.written(), place.ticket)).values()
     var passed = 0
