@@ -83,10 +83,8 @@ fn read_row(record: Record) -> Row {
     fail Invalid { line, problem: "the id has a ; in it, so no reply could name it" }
   }
 
-  sent = Instant.parse(required_cell(record, "time")) else fail Invalid {
-    line,
-    problem: "the time isn't like 2027-01-04T09:30:00Z or 2027-01-04T10:30:00+01:00",
-  }
+  sent = Instant.parse(required_cell(record, "time"))
+    else fail Invalid { line, problem: "the time isn't like {instant.examples}" }
 
   sender = required_cell(record, "sender")
   role = Role.from_name(required_cell(record, "role").lower_ascii())

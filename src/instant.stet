@@ -2,6 +2,7 @@
 // microseconds and has no leap seconds.
 import time
 
+pub const examples = "2027-01-04T09:30:00Z or 2027-01-04T10:30:00+01:00"
 const nanos_per_second = 1_000_000_000
 
 // `nanos` have passed since `second` began. A leap second makes the one before it twice as long.

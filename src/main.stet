@@ -6,6 +6,7 @@ import system
 import ./conversation { Conversation }
 import ./export
 import ./handover
+import ./instant { Instant }
 import ./layout { Layout }
 import ./picture
 import ./warnings
@@ -13,15 +14,19 @@ import ./warnings
 // Draws a customer's messages on one line, with replies as arcs, and highlights the unanswered
 // ones.
 data Options {
-  file: cli.File?,   // the export, as CSV (default: standard input)
-  out: cli.File?,    // save the picture or the list here (default: standard output)
-  no_fold: Bool,     // show routine messages too
-  chat: List<Text>,  // read this channel as live chat, and guess its answers
-  open: Bool,        // list the unanswered messages as text, in place of the picture
+  file: cli.File?,     // the export, as CSV (default: standard input)
+  out: cli.File?,      // save the picture or the list here (default: standard output)
+  no_fold: Bool,       // show routine messages too
+  fold_before: Text?,  // fold the history before this time, even with --no-fold
+  chat: List<Text>,    // read this channel as live chat, and guess its answers
+  open: Bool,          // list the unanswered messages as text, in place of the picture
 }
 
 Options is cli.Cli {
-  file as "EXPORT", out as "-o --out FILE", chat as "--chat NAME"
+  file as "EXPORT",
+  out as "-o --out FILE",
+  fold_before as "--fold-before TIME",
+  chat as "--chat NAME"
 }
 
 table Cause    | exit_code: u8 {
@@ -32,6 +37,13 @@ table Cause    | exit_code: u8 {
 }
 
 data Failure { cause: Cause, message: Text }
+
+fn read_fold_before(written: Text?) -> Instant? {
+  Instant.parse(try written) else fail Failure {
+    cause: :bad_usage,
+    message: "--fold-before needs a time like {instant.examples}",
+  }
+}
 
 fn read_export(file: cli.File?) -> Text {
   bytes = io.reader_or_stdin(file?.path()).read_all() catch e {
@@ -63,6 +75,7 @@ fn run(options: Options) {
     any read_export returned exported { would_overwrite_export(options, exported) returned false }
   }
 
+  fold_before = read_fold_before(options.fold_before)
   text = read_export(options.file)
   conversation = Conversation.of(export.parse(text), options.chat) catch e {
     fail Failure { cause: :bad_export, message: "line {e.line}: {e.problem}" }
@@ -84,7 +97,7 @@ fn run(options: Options) {
     say("warning: line {warning.line}: {warning.problem}")
   }
 
-  layout = Layout.of(conversation, not options.no_fold)
+  layout = Layout.of(conversation, not options.no_fold, fold_before)
   output = if options.open {
     handover.list_open(conversation)
   } else {
