@@ -76,7 +76,7 @@ test "what the legend says of each stop's mark is true" (sample: Sample) {
       if story.is_unanswered(number) {
         expect stop.label == "Never answered" and stop.numbers.size == 1
       } else if stop.numbers.size > 1 {
-        expect stop.label == "Folded routine" and sample.should_fold
+        expect stop.label == "Folded routine" and (sample.should_fold or story.is_old(number))
       } else {
         expect stop.label == label_of(story.sent[number].content.role)
       }
@@ -220,7 +220,9 @@ test "a ticket's lane has a dot under each of its messages, and no other" (sampl
     expect lanes.has((xs[0], xs[xs.size - 1], dots[0].y()))
     expect xs.size == stops.count(stop => xs.has(stop.x))
     for stop in stops {
-      expect stop.numbers.all(number => story.sent[number].tickets.has(ticket) == xs.has(stop.x))
+      in_ticket = stop.numbers.count(number => story.sent[number].tickets.has(ticket))
+      expect xs.has(stop.x) == (in_ticket > 0)
+      expect story.is_old(stop.numbers[0]) or in_ticket == 0 or in_ticket == stop.numbers.size
     }
   }
 }

@@ -200,14 +200,21 @@ test "a fold holds no note and nothing unanswered" (scenes: List<Scene>) {
 
 // This follows NOTES.md. `order` has the story's numbers, as they stand on the line.
 fn may_be_folded(story: Story, order: [Int], at: Int) -> Bool {
-  if at == 0 or at == order.size - 1 { return false }
-  (before, message) = (story.sent[order[at - 1]], story.sent[order[at]])
+  message = story.sent[order[at]]
   var replies = List<(Int, Int)>()
   for other, number in order {
     if message.parents.has(number) { replies.push((other, at)) }
     if story.sent[number].parents.has(order[at]) { replies.push((at, other)) }
   }
 
+  if story.is_old(order[at]) {
+    return not story.is_unanswered(order[at])
+      and not message.is_sign_off
+      and not replies.any(((parent, reply)) => story.is_slow(order[reply], order[parent]))
+  }
+
+  if at == 0 or at == order.size - 1 { return false }
+  before = story.sent[order[at - 1]]
   before.tickets == message.tickets
     and before.channel == message.channel
     and not message.is_sign_off
@@ -228,13 +235,37 @@ test "the folds are the runs of three or more routine messages" (
   seed: u64,
   live: Live,
 ) {
-  Reading { story, stops, .. } = Sample { scenes, seed, should_fold: true, live }.read()
+  expect_routine_runs(Sample { scenes, seed, should_fold: true, live })
+}
+
+test "with --fold-before, old and newer messages make separate runs" (sample: Sample, cut: u8) {
+  expect_routine_runs(Sample { ..sample, cut })
+}
+
+fn expect_routine_runs(sample: Sample) {
+  Reading { story, stops, .. } = sample.read()
   order = stops.flat_map(stop => stop.numbers)
-  verdicts = List.filled_by(order.size, at => may_be_folded(story, order, at))
+  verdicts = List.filled_by(order.size, at => {
+    is_old = story.is_old(order[at])
+    ((is_old or sample.should_fold) and may_be_folded(story, order, at), is_old)
+  })
+
   var expected = List<Int>()
   for run in verdicts.chunks_by(verdict => verdict) {
-    if run[0] and run.size >= 3 { expected.push(run.size) } else { expected.grow_by(run.size, 1) }
+    if run[0].0 and run.size >= 3 { expected.push(run.size) } else { expected.grow_by(run.size, 1) }
   }
 
   expect stops.map(stop => Int(stop.numbers.size)) == expected
+}
+
+test "--fold-before hides no newer message that was in sight, and renumbers none" (
+  sample: Sample,
+  cut: u8,
+) {
+  plain = Sample { ..sample, cut: none }.read().stops
+  Reading { story, stops, .. } = Sample { ..sample, cut }.read()
+  expect stops.flat_map(stop => stop.numbers) == plain.flat_map(stop => stop.numbers)
+  for seen in plain.filter(stop => stop.numbers.size == 1 and not story.is_old(stop.numbers[0])) {
+    expect stops.any(stop => stop.numbers == seen.numbers and stop.caption == seen.caption)
+  }
 }

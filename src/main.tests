@@ -150,7 +150,8 @@ test "a story's export gives its picture, and a warning for each bad reply" (sam
   seen = sample.read()
   with_tool(() => {
     chats = sample.live.channels().map(name => "--chat {name}").join(" ")
-    options = if sample.should_fold { chats } else { "{chats} --no-fold" }
+    var options = if sample.should_fold { copy chats } else { "{chats} --no-fold" }
+    if seen.story.fold_before is some(cutoff) { options.add(" --fold-before {cutoff.second}") }
     printed = run_command(options, input: seen.story.export())
     expect printed.exit_code == 0 and Page.of(printed.stdout) == seen.page
     expect printed.stderr.lines().map(line => "{line}")
@@ -158,6 +159,7 @@ test "a story's export gives its picture, and a warning for each bad reply" (sam
 
     listed = run_command("{options} --open", input: seen.story.export())
     expect listed.exit_code == 0 and listed.stderr == printed.stderr
+    expect listed.stdout == run_command("{chats} --open", input: seen.story.export()).stdout
   })
 }
 

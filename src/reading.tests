@@ -9,7 +9,14 @@ import ./viewer { Element, Page, read_numbers }
 // No mark reaches farther from its center.
 pub const mark_reach = 21
 
-pub data Sample { scenes: List<Scene>, seed: u64, should_fold: Bool, live: Live = :no_channel }
+// `cut` picks the time for --fold-before, if that's given.
+pub data Sample {
+  scenes: List<Scene>,
+  seed: u64,
+  should_fold: Bool,
+  live: Live = :no_channel,
+  cut: u8? = none,
+}
 
 // Which of a story's channels --chat names.
 pub type Live = no_channel | one_channel | both_channels
@@ -30,9 +37,11 @@ pub data Reading { story: Story, page: Page, stops: List<SeenStop> }
 pub data SeenStop { x: Int, y: Int, label: Text, caption: Text, row: Page, numbers: List<Int> }
 
 pub fn Sample.read(self) -> Reading {
-  story = Story.of(@scenes, @seed)
+  var story = Story.of(@scenes, @seed)
+  if @cut is some(pick) { story.fold_before = story.pick_time(pick) }
   conversation = Conversation.of(story.rows, @live.channels())
-  page = Page.of(picture.draw(conversation, Layout.of(conversation, @should_fold)))
+  page =
+    Page.of(picture.draw(conversation, Layout.of(conversation, @should_fold, story.fold_before)))
   legend = read_legend(page)
   groups = page.with_class("stop").sorted_by(group => group.x())
   rows = page.with_class("row").sorted_by(row => row.y()).map(row => page.inside(row))

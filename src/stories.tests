@@ -53,7 +53,7 @@ pub data Sent {
 }
 
 // Message n is `sent[n]`, and its rows have the id "m{n}" or "copy{n}".
-pub data Story { sent: List<Sent>, rows: List<Row> }
+pub data Story { sent: List<Sent>, rows: List<Row>, fold_before: Instant? = none }
 
 // The seed shuffles the rows.
 pub fn Story.of(scenes: [Scene], seed: u64 = 0) -> Story {
@@ -227,6 +227,20 @@ fn Story.guess_for(self, number: Int, later: [Int]) -> Int? {
   } else {
     none
   }
+}
+
+// Counts back from the end. The time is either after every message, or exactly that of one.
+pub fn Story.pick_time(self, pick: Int) -> Instant {
+  back = pick % (@sent.size + 1)
+  if back == 0 {
+    return Instant.parse("9999-01-01T00:00:00Z") else panic("it's a time")
+  }
+
+  @sent[@sent.size - back].content.time
+}
+
+pub fn Story.is_old(self, number: Int) -> Bool {
+  @fold_before is some(cutoff) and @sent[number].content.time < cutoff
 }
 
 pub fn Story.is_slow(self, reply: Int, parent: Int) -> Bool {

@@ -6,7 +6,7 @@ import ./layout { Layout }
 import ./picture
 import ./reading { Reading, Sample, SeenStop }
 import ./samples { Letter, Name, at_minute, rally, row, unlinked_rally }
-import ./stories { Story }
+import ./stories { Story, number_of }
 import ./viewer { Element, Page }
 
 fn transcript_of(rows: [Row], chat_channels: [Text] = []) -> Text {
@@ -51,18 +51,40 @@ test "a stop's row says when, who and where, and pointing at it shows every word
   Reading { story, stops, .. } = sample.read()
   for stop in stops {
     held = stop.numbers.map(number => story.sent[number])
-    [_, when, who, place, ..] = stop.row.named("text").sorted_by(cell => cell.x()) else {
+    [_, when, who, ..] = stop.row.named("text").sorted_by(cell => cell.x()) else {
       panic("a row has its cells")
     }
 
     expect when.text == time.format(held[0].content.time.second)[..16].replace("T", " ")
     expect who.text == Set.of(held.map(sent => sent.content.sender)).keys().join(", ")
-    places = Set.of(place.text.split_text(" · ").map(name => "{name}"))
+    rows = stop.numbers.flat_map(
+      number => story.rows.filter(each_row => number_of(each_row.id) == number)
+    )
+    places = Set.of(rows.map(each_row => each_row.channel) + rows.map(each_row => each_row.ticket))
+    expect names_shown(stop.row) == places.keys()
     for at, line in stop.row.named("title")[0].text.lines() {
-      expect places == Set.of(held[at].tickets.keys() + [held[at].channel])
+      expect story.is_old(stop.numbers[at])
+        or places == Set.of(held[at].tickets.keys() + [held[at].channel])
       expect line.starts_with(held[at].content.sender)
         and line.ends_with("): {held[at].content.text}")
     }
+  }
+}
+
+test "a fold's row gives its messages' numbers, whether they're old, and when they end" (
+  sample: Sample,
+) {
+  Reading { story, stops, .. } = sample.read()
+  var passed = 0
+  for stop in stops {
+    (first, last) = (passed + 1, stop.numbers[stop.numbers.size - 1])
+    passed += stop.numbers.size
+    if first == passed { continue }
+    what = if story.is_old(last) { "earlier history" } else { "routine back-and-forth" }
+    ended = story.sent[last].content.time.second
+    until = "{wording.day(ended)}, {time.format(ended)[11..16]}"
+    expect stop.row.with_class("remark").map(line => line.text)
+      == ["Messages {first} to {passed}: {what} until {until}."]
   }
 }
 
