@@ -60,3 +60,9 @@ write_chat 'i % 2 ? "agent" : "customer"' 'i % 2'
 expect_summary '100,000 messages, 50,000 unanswered, 0 duplicates removed, 0 folded, 0 crossings' --chat chat
 "$PROGRAM" in.csv --chat chat --open > open.txt 2> err
 [ "$(wc -l < open.txt)" -eq 50000 ]
+
+# One old fold, whose row and lanes name 100,000 tickets.
+write_chat '"note"' i
+expect_summary '100,000 messages, 0 unanswered, 0 duplicates removed, 100,000 folded, 0 crossings' \
+  --fold-before 2027-02-01T00:00:00Z
+[ "$(grep -c "class='dot'" out.svg)" -eq 100000 ]
