@@ -104,23 +104,84 @@ pub fn find_stops(
     }
   }
 
-  is_old =
-    conversation.messages.map(message => fold_before is some(time) and message.content.time < time)
-  (if_old, if_newer) = (find_settled(conversation), find_routine(conversation))
-  is_routine = List.filled_by(is_old.size, at => if is_old[at] {
-    if_old[at]
-  } else {
-    should_fold and if_newer[at]
-  })
+  is_old = find_old(conversation, fold_before)
+  fold_runs(find_foldable(conversation, should_fold, is_old), is_old)
+}
 
-  fold_runs(is_routine, is_old)
+// Folding the earlier history hides no newer message that would be in sight without it.
+pub proof fn hides_nothing_newer(
+  conversation: Conversation,
+  should_fold: Bool,
+  time: Instant,
+  at: Size,
+  fold: Stop,
+  plain: Stop,
+) {
+  require at < conversation.messages.size and conversation.messages[at].content.time >= time
+  require find_stops(conversation, should_fold, time).has(fold)
+    and fold.holds(at)
+    and fold.is_fold()
+  require find_stops(conversation, should_fold, none).has(plain) and plain.holds(at)
+  claim plain.is_fold()
+
+  none_old = find_old(conversation, none)
+  is_routine = find_foldable(conversation, should_fold, none_old)
+  prove not fold.is_old
+  prove every held in fold.start..fold.end { is_routine[held] and not none_old[held] }
+  prove starts_a_run(min(at, fold.end - 3), is_routine, none_old)
+}
+
+fn find_old(conversation: Conversation, fold_before: Instant?) -> List<Bool> {
+  conversation.messages.map(message => fold_before is some(time) and message.content.time < time)
+}
+
+fn find_foldable(conversation: Conversation, should_fold: Bool, is_old: [Bool]) -> List<Bool> {
+  (is_settled, is_routine) = (find_settled(conversation), find_routine(conversation))
+  List.filled_by(is_old.size, at => if is_old[at] {
+    is_settled[at]
+  } else {
+    should_fold and is_routine[at]
+  })
+}
+
+// Says that the three messages from `at` on are routine, and all old or all newer.
+spec fn starts_a_run(at: Int, is_routine: [Bool], is_old: [Bool]) -> Bool {
+  0 <= at
+    and at + 2 < is_routine.size
+    and is_old.size == is_routine.size
+    and is_routine[at]
+    and is_routine[at + 1]
+    and is_routine[at + 2]
+    and is_old[at] == is_old[at + 1]
+    and is_old[at] == is_old[at + 2]
+}
+
+// Says that the stop is a run of three or more such messages, or one message that's in no run.
+spec fn Stop.fits_runs(self, is_routine: [Bool], is_old: [Bool]) -> Bool {
+  (every at in @start..@end { is_old.get(at) == @is_old })
+    and if @end > @start + 1 {
+      @end >= @start + 3 and every at in @start..@end { is_routine.get(at) == true }
+    } else {
+      not starts_a_run(@start - 2, is_routine, is_old)
+        and not starts_a_run(@start - 1, is_routine, is_old)
+        and not starts_a_run(@start, is_routine, is_old)
+    }
 }
 
 fn fold_runs(is_routine: [Bool], is_old: [Bool]) -> List<Stop> {
+  proved require is_old.size == is_routine.size
+  claim covers(result, is_routine.size)
+  claim every stop in result { stop.fits_runs(is_routine, is_old) }
+
   var stops = List<Stop>(), start = 0
   while start < is_routine.size {
     // The stops so far hold just the messages before start.
     invariant covers(stops, start) and 0 <= start <= is_routine.size
+    invariant every stop in stops { stop.fits_runs(is_routine, is_old) }
+
+    // No run has been cut in two.
+    invariant not starts_a_run(start - 2, is_routine, is_old)
+    invariant not starts_a_run(start - 1, is_routine, is_old)
 
     var end = start
     while end < is_routine.size and is_routine[end] and is_old[end] == is_old[start] { end += 1 }
@@ -136,11 +197,30 @@ fn fold_runs(is_routine: [Bool], is_old: [Bool]) -> List<Stop> {
 // An old message is routine if it's settled, which is all but those that no fold may hold: an
 // unanswered message, a sign-off, and a slow answer with its question.
 fn find_settled(conversation: Conversation) -> List<Bool> {
+  claim result.size == conversation.messages.size
+  claim every at, is_settled in result {
+    if is_settled {
+      not conversation.is_unanswered[at] and not conversation.is_sign_off[at]
+    }
+  }
+
+  claim every r, reply in conversation.messages {
+    every q, question in conversation.messages {
+      if answers_slowly(reply, question) { not result[r] and not result[q] }
+    }
+  }
+
   var is_settled = List.filled_by(
     conversation.messages.size,
     at => not conversation.is_unanswered[at] and not conversation.is_sign_off[at],
   )
-  for link in conversation.links {
+  for done, link in conversation.links {
+    invariant every seen in conversation.links[..done] {
+      if answers_slowly(conversation.messages[seen.reply], conversation.messages[seen.parent]) {
+        not is_settled[seen.parent] and not is_settled[seen.reply]
+      }
+    }
+
     if is_slow_answer(conversation, link) {
       (is_settled[link.parent], is_settled[link.reply]) = (false, false)
     }

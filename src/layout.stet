@@ -88,6 +88,7 @@ pub fn Layout.of(
 ) -> Layout {
   claim result.is_for(conversation)
   claim marks_old(result.stops, conversation.messages, fold_before)
+  claim result.stops == find_stops(conversation, should_fold, fold_before)
 
   stops = find_stops(conversation, should_fold, fold_before)
   arcs = find_arcs(conversation, stops)
