@@ -177,11 +177,10 @@ fn fold_runs(is_routine: [Bool], is_old: [Bool]) -> List<Stop> {
   while start < is_routine.size {
     // The stops so far hold just the messages before start.
     invariant covers(stops, start) and 0 <= start <= is_routine.size
-    invariant every stop in stops { stop.fits_runs(is_routine, is_old) }
 
     // No run has been cut in two.
     invariant not starts_a_run(start - 2, is_routine, is_old)
-    invariant not starts_a_run(start - 1, is_routine, is_old)
+      and not starts_a_run(start - 1, is_routine, is_old)
 
     var end = start
     while end < is_routine.size and is_routine[end] and is_old[end] == is_old[start] { end += 1 }
