@@ -7,6 +7,7 @@
     tmp/main --no-fold < examples/complaint.csv > tmp/unfolded.svg
     tmp/main examples/complaint.csv --chat chat -o tmp/guessed.svg
     tmp/main examples/complaint.csv --chat chat --open
+    tmp/main examples/complaint.csv --fold-before 2027-01-06T00:00:00Z -o tmp/recent.svg
 
 Warnings and a summary go to standard error:
 
@@ -58,6 +59,15 @@ Nothing reads what the agent wrote, so **a guess can be wrong**. These hide an o
 
 A guess can be folded, so use `--no-fold` to check them all. The other way around, an answered message stays red if its unlinked answer took over 30 minutes or came in another channel or ticket. So does the first of two questions that got one answer, and a goodbye in any other words.
 
+## The earlier history
+`--fold-before TIME` folds what you've already read. TIME is written as in the export, with its zone, and a message is **old** if it's dated before that. Three or more old messages in a row make a fold, whatever their roles, tickets, channels and links, even if they include a note or the first or last message. Its row names all of its channels and tickets, it has a dot in each ticket's lane, and its remark reads:
+
+    Messages 1 to 8: earlier history until 4 Jan, 11:48.
+
+However old they are, **an unanswered message, a sign-off, and a slow answer with the message that waited for it stay in sight**, and the history folds around them.
+
+Newer messages are routine or not as usual, but never share a fold with old ones, so one or two that are cut off from a fold come into sight. With `--no-fold` as well, only old messages fold. The messages' numbers and the lines of `--open` don't change.
+
 ## What's still open
 `--open` prints plain text in place of the picture, with or without `--chat`, and `--out` saves it. Each red message has a line, in the picture's order, with five fields between tabs: its number in the picture, its first row's id, its time in UTC, its tickets with `;` between them, and its whole text.
 
@@ -73,7 +83,8 @@ For any rows that were read:
 - The guessed answers are exactly those defined above. So each is a later agent's message in the same chat, within 30 minutes, and never a note or an automatic reply. Spotting a question mark, or a sign-off's words, is only tested.
 - `--chat` never changes the order, never turns a message red, and never clears one that has no row in a named channel.
 - The messages picked for `--open` are exactly the red ones, each once and in order. Writing their lines is only tested.
-- A fold never holds an unanswered message, a sign-off, a note, or the first or last message.
+- A fold never holds an unanswered message or a sign-off. It has three or more messages, which are all old or all newer, and only a fold of old ones can hold a note, or the first or last message.
+- `--fold-before` never folds a message dated at or after its time that would be in sight without it.
 - A fold never holds a slow answer, or the message that waited for it. They have the usual agent's and customer's marks.
 - Each reply, stated or guessed, has one arc between its place and its parent's, unless both are in the same fold, and there are no other arcs. An arc has the role of a reply that it stands for, and is an agent's if any of them is. It's marked as a guess exactly when it stands for one and for no agent's stated reply.
 - If those arcs can be split between the two sides without crossings, they are. The count of crossings is 0 exactly when there are none.
@@ -88,8 +99,9 @@ The proofs start after the CSV is read. They stop at src/placement.stet, where e
 - That each row of the list names all of its channels and tickets, in full up to 40 letters, and that none of its text overlaps.
 - Which texts have a question mark or only a sign-off's words, the look of a guessed arc, its legend, and the remarks.
 - The lines of `--open`, which are compared with the red marks in generated pictures.
-- Reading the CSV, the warnings, the exit codes, and that `--out` doesn't overwrite the export.
-- The order of messages at one instant, which routine messages are folded, and which side an arc takes when it can't cross another.
+- That `--fold-before` changes no number in the picture, and no line of `--open`.
+- Reading the CSV and the options, the warnings, the exit codes, and that `--out` doesn't overwrite the export.
+- The order of messages at one instant, which old or routine messages are folded, and which side an arc takes when it can't cross another.
 
 When crossings can't be avoided, arcs change sides until no single move helps. That's tested too, and doesn't always leave the fewest possible.
 
