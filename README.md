@@ -76,23 +76,34 @@ Newer messages are routine or not as usual, but never share a fold with old ones
 Control characters are replaced. With nothing open, the list is empty and the exit code is 0.
 
 ## What's proved
-For any rows that were read:
-- Every row is in exactly one message, along with all of its copies and nothing else. Those rows are refused exactly when one id names two different messages.
-- Every message has one place on the line, and none is to the left of an earlier one.
-- A customer's message has the "never answered" mark, and stands in a "no answer" band, exactly when it has no answer, stated or guessed, and isn't a sign-off, as defined above. So a note never counts as one. No other message stands in a band, and each has its own role's mark or is in a fold.
-- The guessed answers are exactly those defined above. So each is a later agent's message in the same chat, within 30 minutes, and never a note or an automatic reply. Spotting a question mark, or a sign-off's words, is only tested.
+The proofs go from the rows and options that were read to the kind and position of each mark, band and arc. Reading the CSV, its times and the options is only tested, and so is writing the SVG or the lines of `--open`. Nor is it proved that a run ends, or that it can't crash.
+
+"Copy", "answer" and "sign-off" mean what's defined above. The program is proved to follow those rules, but they can still be wrong about what really happened.
+
+**Messages**
+- Every row is in exactly one message, along with all of its copies and nothing else.
+- An export whose rows can all be read is refused exactly when one id names two different messages. No refused export changes a file.
+- Every message has one place on the line, and none is to the left of one that's dated earlier.
+- A customer's message is red, and stands in a "no answer" band, exactly when it has no answer, stated or guessed, and isn't a sign-off. A note never counts as an answer.
+- No other message is red or in a band. Each has its own role's mark, or is in a fold.
+- The messages picked for `--open` are exactly the red ones, each once and in order.
+
+**Live chat**
+- The guessed answers are exactly those defined above. Spotting a question mark, or a sign-off's words, is only tested.
+- A guessed answer is an agent's message in the same chat, further along the line and at most 30 minutes later. It's never a note or an automatic reply. But if both messages have the same time, it may really have been sent first, as in an export that gives only minutes and lists the newest first.
 - `--chat` never changes the order, never turns a message red, and never clears one that has no row in a named channel.
-- The messages picked for `--open` are exactly the red ones, each once and in order. Writing their lines is only tested.
-- A fold never holds an unanswered message or a sign-off. It has three or more messages, which are all old or all newer, and only a fold of old ones can hold a note, or the first or last message.
-- `--fold-before` never folds a message dated at or after its time that would be in sight without it.
-- A fold never holds a slow answer, or the message that waited for it. They have the usual agent's and customer's marks.
-- Each reply, stated or guessed, has one arc between its place and its parent's, unless both are in the same fold, and there are no other arcs. An arc has the role of a reply that it stands for, and is an agent's if any of them is. It's marked as a guess exactly when it stands for one and for no agent's stated reply.
-- If those arcs can be split between the two sides without crossings, they are. The count of crossings is 0 exactly when there are none.
+
+**Folds**
+- A fold never holds an unanswered message, a sign-off, a slow answer, or the message that waited for that answer.
+- A fold has three or more messages, which are all old or all newer. Only a fold of old ones can hold a note, or the first or last message.
+- `--fold-before` never folds a newer message that would be in sight without it.
+
+**Arcs**
+- Each reply to another message in the export, stated or guessed, has an arc between the two, unless both are in one fold. There are no other arcs.
+- Replies between the same two places share one arc. It's an agent's if any of them is, and otherwise has the role of one of them.
+- An arc is marked as a guess exactly when one of its replies is a guess and none is an agent's stated reply.
+- If the arcs can be split between the two sides without crossings, they are. The count of crossings is 0 exactly when there are none.
 - An arc is higher than each arc that it encloses on its side.
-
-It's also proved that a refused export changes no file.
-
-The proofs start after the CSV is read. They stop at src/placement.stet, where each mark, band and arc has its kind and its pixels, but isn't SVG yet. They don't show that a run ends, or that it can't panic.
 
 ## What's only tested
 - **Writing the SVG.** The tests generate conversations, read their pictures back, and compare them with what happened: the place and kind of each mark, band and arc, the times, the tickets, the list and the summary's counts. They also check the colors in the style sheet, and that all of it is on the page. No test opens a browser. The widths of text are estimates, which are checked against Chromium's for common Latin, Greek and Cyrillic, and for the widest other letters of Liberation Sans and DejaVu Sans. Those have no Indic, Thai or East Asian letters, so such text, or a wider font, could still overlap.
