@@ -1,8 +1,7 @@
 # Notes
 
 ## Open questions about the spec
-1. Should `--fold-before` fold an old sign-off, or an old slow answer and the message that waited for it? Its ticket says that old messages are routine however they're linked, but doesn't name rules 4 and 7 below. So those stay in sight, as an unanswered message does, and split the earlier history into several folds.
-2. An old fold's row names its channels and tickets "in the order first seen on the line". Is that within the fold, or from the start of the line? For now it's within the fold, so a later fold's row may differ from the order of the lanes.
+None.
 
 ## Rules that must always hold
 1. Messages are shown in time order.
@@ -37,6 +36,6 @@
 - An agent's arc goes above the line and anyone else's below, unless it could cross another.
 - A ticket's name is shown in full beside its lane, up to 40 letters or more. Pointing at a longer one shows the rest.
 - The list under the diagram shows an unanswered message in full, and cuts any other to one line.
-- Each row of the list, a fold's too, names all of its channels and then all of its tickets, on as many lines as they need. A name is cut after 40 letters, counted as a reader sees them, and pointing at it shows the rest. It's never split over lines, so the list gets wider if one name needs that. No text overlaps other text or leaves the page.
+- Each row of the list, a fold's too, names all of its channels and then all of its tickets, in the order first seen among its own messages, and on as many lines as they need. A name is cut after 40 letters, counted as a reader sees them, and pointing at it shows the rest. It's never split over lines, so the list gets wider if one name needs that. No text overlaps other text or leaves the page.
 - `--open` leaves a blank ticket out of its list of tickets, and doesn't escape a `;` in a ticket's name. With nothing open, `--out` saves an empty file.
 - `--out` never overwrites the export, or a file with the very same bytes, so one that comes by standard input is safe too, unless a pipe changed it on the way. A refused export leaves the old picture or list alone.
