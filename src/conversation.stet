@@ -202,6 +202,34 @@ pub proof fn no_question_is_forgotten(
   claim conversation.is_unanswered[at]
 }
 
+// Says that two ids are one and the same, or name rows with one time, sender, role and text.
+spec fn name_alike(a: Text, b: Text, rows: [Row]) -> Bool {
+  a == b or any x in rows {
+    any y in rows { x.id == a and y.id == b and x.content == y.content }
+  }
+}
+
+// Says that some row with this id replies to another message, which needn't be in the export.
+spec fn is_reply_to(id: Text, parent: Text, rows: [Row]) -> Bool {
+  not name_alike(id, parent, rows)
+    and any row in rows { row.id == id and row.replies_to.has(parent) }
+}
+
+// Two replies in one ticket with no parent in common are never one message, so an answer to one
+// can't hide the other.
+pub proof fn unrelated_replies_stay_apart(messages: [Message], rows: [Row], a: Row, b: Row) {
+  require has_clear_ids(rows) and counts_each_once(messages, rows) and a.ticket == b.ticket
+  require any parent: Text { is_reply_to(a.id, parent, rows) }
+  require any parent: Text { is_reply_to(b.id, parent, rows) }
+  require every x: Text {
+    every y: Text {
+      if is_reply_to(a.id, x, rows) and is_reply_to(b.id, y, rows) { not name_alike(x, y, rows) }
+    }
+  }
+
+  claim not any message in messages { message.copies.has(a) and message.copies.has(b) }
+}
+
 // Nothing that the customer couldn't have taken for an answer is guessed to be one.
 pub proof fn a_guess_is_an_agent_in_the_chat(conversation: Conversation, link: Link) {
   require conversation.links.has(link) and link.is_guess

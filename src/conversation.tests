@@ -186,22 +186,21 @@ fn to_the_hour(take exact: Row) -> Row {
 
 // A merge may copy a row into its own ticket or another, with its old id or a new one.
 data Merge { is_moved: Bool, is_renumbered: Bool }
-data Round { is_answered: Bool, merge: Merge? }
+data Round { is_ask_missing: Bool, is_answered: Bool, merge: Merge? }
 
 // An agent asks something new, and the customer always says the same, at the same instant.
 fn Round.rows(self, number: Int) -> List<Row> {
-  var rows: List<Row> = [
-    row("ask{number}", 1, :agent),
-    Row { ..row("yes", 1, :customer, "ask{number}"), id: "yes{number}" },
-  ]
+  var rows: List<Row> = [Row { ..row("yes", 1, :customer, "ask{number}"), id: "yes{number}" }]
+  if not @is_ask_missing { rows.push(row("ask{number}", 1, :agent)) }
   if @is_answered { rows.push(row("ok{number}", 1, :agent, "yes{number}")) }
 
   merge = @merge else return rows
   suffix = if merge.is_renumbered { "-copy" } else { "" }
+  ids = rows.map(original => original.id)
   rows + rows.map(original => Row {
     ..original,
     id: "{original.id}{suffix}",
-    replies_to: original.replies_to.map(id => "{id}{suffix}"),
+    replies_to: original.replies_to.map(id => if ids.has(id) { "{id}{suffix}" } else { "{id}" }),
     ticket: if merge.is_moved { "T2" } else { "" },
   })
 }
@@ -214,7 +213,10 @@ test "each reply counts once and needs its own answer, whatever its words" (
   for number, round in rounds { rows.append(round.rows(number)) }
   rng.shuffle(edit rows)
   conversation = Conversation.of(rows)
-  expect conversation.messages.size == 2 * rounds.size + rounds.count(round => round.is_answered)
+  expect conversation.messages.size
+    == 2 * rounds.size
+      + rounds.count(round => round.is_answered)
+      - rounds.count(round => round.is_ask_missing)
   for number, round in rounds {
     at = conversation.messages.find_where(
       message => message.copies.any(kept => kept.id == "yes{number}")
