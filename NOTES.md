@@ -17,6 +17,7 @@ None.
 11. `--open` lists exactly the messages that are red in the picture, each once.
 12. `--fold-before` never folds a message dated at or after its time that would be in sight without it.
 13. `--fold-before` never changes a message's number, or the lines that `--open` prints.
+14. Two replies with different ids in one ticket, and no parent in common, are never counted as one message, whether or not their parents are in the export.
 
 ## Other rules
 - Whitespace in a cell doesn't matter: each run of it is one space. Column names and roles may be in any case, but ids, senders and texts are compared exactly.

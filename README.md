@@ -29,11 +29,11 @@ It's a UTF-8 CSV file with a header. The columns may come in any order, and othe
 
 Every id in `reply_to` counts as replied to. So it **mustn't hold an email's whole References list**, or one reply would answer every question in its thread, and hide the forgotten ones.
 
-Rows are **copies** if they share an id, or have the same time, sender, role and text, and that text isn't blank. But if two such rows in one ticket are replies with no parent in common, the words were said twice, and only those with the same parents are copies. Parents count as the same if they have the same time, sender, role and text.
+Rows are **copies** if they share an id, or have the same time, sender, role and text, and that text isn't blank. But if two such rows in one ticket are replies with no parent in common, the words were said twice, and only those with the same parents are copies. Parents count as the same if they have the same time, sender, role and text. An id that's missing from the export is a parent too, and is the same only as that very id.
 
 Merges don't always keep ids, so that rule is a guess, and it can be wrong both ways:
 - Words sent twice at one instant count as one message if one replies to nothing, if they're in different tickets, or if their parents are alike too. It gets the links and the answers of both, which can hide an unanswered one.
-- A renumbered copy counts twice if it has no text, if a merge gives it a new parent in the same ticket, or if a merge changes the links of words that were said twice.
+- A renumbered copy counts twice if it has no text, if a merge gives it a new parent in the same ticket, or if a merge changes the links of words that were said twice. So a copy can also count twice if a merge renumbers its missing parent.
 
 A customer's message is **answered** if an `agent` message that isn't dated before it replies to it, or to a copy of it. Only a direct reply counts, and not one to the customer's next message or to a note. So a closing "Thanks!" is red too, unless it's in a live chat.
 
@@ -82,6 +82,7 @@ The proofs go from the rows and options that were read to the kind and position 
 
 **Messages**
 - Every row is in exactly one message, along with all of its copies and nothing else.
+- Two replies with different ids in one ticket, and no parent in common, are never one message, whether or not their parents are in the export. A row that names only itself, or a row with its own time, sender, role and text, isn't a reply.
 - An export whose rows can all be read is refused exactly when one id names two different messages. No refused export changes a file.
 - Every message has one place on the line, and none is to the left of one that's dated earlier.
 - A customer's message is red, and stands in a "no answer" band, exactly when it has no answer, stated or guessed, and isn't a sign-off. A note never counts as an answer.

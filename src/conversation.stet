@@ -3,7 +3,7 @@ import ./chats { chats_of, is_in_a_chat, share_a_chat }
 import ./export { Row }
 import ./guesses { find_guesses, fits_as_answer }
 import ./messages { Message, check_ids, counts_each_once, is_copy, merge_copies }
-import ./repeats { has_clear_ids }
+import ./repeats { has_clear_ids, reply_to_different_parents, shows_a_repeat }
 import ./replies {
   Link, are_all_links, find_links, has_every_reply, has_unique_ids, is_link, replies_to,
 }
@@ -202,32 +202,14 @@ pub proof fn no_question_is_forgotten(
   claim conversation.is_unanswered[at]
 }
 
-// Says that two ids are one and the same, or name rows with one time, sender, role and text.
-spec fn name_alike(a: Text, b: Text, rows: [Row]) -> Bool {
-  a == b or any x in rows {
-    any y in rows { x.id == a and y.id == b and x.content == y.content }
-  }
-}
-
-// Says that some row with this id replies to another message, which needn't be in the export.
-spec fn is_reply_to(id: Text, parent: Text, rows: [Row]) -> Bool {
-  not name_alike(id, parent, rows)
-    and any row in rows { row.id == id and row.replies_to.has(parent) }
-}
-
 // Two replies in one ticket with no parent in common are never one message, so an answer to one
 // can't hide the other.
 pub proof fn unrelated_replies_stay_apart(messages: [Message], rows: [Row], a: Row, b: Row) {
   require has_clear_ids(rows) and counts_each_once(messages, rows) and a.ticket == b.ticket
-  require any parent: Text { is_reply_to(a.id, parent, rows) }
-  require any parent: Text { is_reply_to(b.id, parent, rows) }
-  require every x: Text {
-    every y: Text {
-      if is_reply_to(a.id, x, rows) and is_reply_to(b.id, y, rows) { not name_alike(x, y, rows) }
-    }
-  }
-
+  require reply_to_different_parents(a.id, b.id, rows)
   claim not any message in messages { message.copies.has(a) and message.copies.has(b) }
+
+  if rows.has(a) and rows.has(b) and a.content == b.content { shows_a_repeat(a, b, rows) }
 }
 
 // Nothing that the customer couldn't have taken for an answer is guessed to be one.

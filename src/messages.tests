@@ -34,11 +34,18 @@ test "a renumbered copy may lose links, name other copies, or join another ticke
     each(
       Row { ..reply, id: "r2", replies_to: [] },
       Row { ..reply, id: "r2", replies_to: ["q2"] },
-      Row { ..reply, id: "r2", replies_to: ["r", "gone"] },
+      Row { ..reply, id: "r2", replies_to: ["r"] },
+      Row { ..reply, id: "r2", replies_to: ["q", "gone"] },
       Row { ..reply, id: "r2", replies_to: ["o"], ticket: "T2" },
     ),
   ]
   expect ids_of(rows) == "o p q=q2 r=r2"
+}
+
+test "a renumbered copy counts twice if its only parent is another missing id" {
+  reply = row("r", 2, :agent, each("q", "lost"))
+  renumbered = Row { ..reply, id: "r2", replies_to: ["r", "gone"] }
+  expect ids_of([row("q", 1, :customer), reply, renumbered]) == "q r r2"
 }
 
 test "rows with one id are copies, whatever they reply to" {

@@ -10,8 +10,11 @@ pub spec fn has_clear_ids(rows: [Row]) -> Bool {
   }
 }
 
-// Says that rows[first] is the first with this id's content. A copy may reply to its parent's copy,
-// so here a parent is known by that position, and not by its id.
+// A copy may reply to its parent's copy, so a parent that's in the export is known by the position
+// of the first row with its content. A missing one has only its id.
+type Parent = first_row(Int) | missing(Text)
+
+// Says that rows[first] is the first with this id's content.
 spec fn stands_for(first: Int, id: Str, rows: [Row]) -> Bool {
   opaque
   0 <= first < rows.size
@@ -19,22 +22,29 @@ spec fn stands_for(first: Int, id: Str, rows: [Row]) -> Bool {
     and every earlier in 0..first { rows[earlier].content != rows[first].content }
 }
 
-spec fn has_parent(id: Str, parent: Int, rows: [Row]) -> Bool {
+spec fn Parent.has_id(self, id: Str, rows: [Row]) -> Bool {
+  match self {
+    :first_row(first) => stands_for(first, id, rows)
+    :missing(named) => named == id and not any row in rows { row.id == id }
+  }
+}
+
+spec fn has_parent(id: Str, parent: Parent, rows: [Row]) -> Bool {
   opaque
   any row in rows { row.id == id and names(row, parent, rows) }
 }
 
-spec fn names(row: Row, parent: Int, rows: [Row]) -> Bool {
-  not stands_for(parent, row.id, rows) and any id in row.replies_to { stands_for(parent, id, rows) }
+spec fn names(row: Row, parent: Parent, rows: [Row]) -> Bool {
+  not parent.has_id(row.id, rows) and any id in row.replies_to { parent.has_id(id, rows) }
 }
 
 // A copy may lose links, or be given a new parent in another ticket. But within one ticket, two
 // replies with no parent in common aren't copies.
 spec fn are_unrelated_replies(a: Row, b: Row, rows: [Row]) -> Bool {
   a.ticket == b.ticket
-    and (any parent: Int { has_parent(a.id, parent, rows) })
-    and (any parent: Int { has_parent(b.id, parent, rows) })
-    and not any parent: Int {
+    and (any parent: Parent { has_parent(a.id, parent, rows) })
+    and (any parent: Parent { has_parent(b.id, parent, rows) })
+    and not any parent: Parent {
       has_parent(a.id, parent, rows) and has_parent(b.id, parent, rows)
     }
 }
@@ -51,7 +61,7 @@ spec fn is_repeated(content: Content, rows: [Row]) -> Bool {
 // Says that two rows with the same content were sent separately.
 pub spec fn is_repeat(a: Row, b: Row, rows: [Row]) -> Bool {
   opaque
-  is_repeated(a.content, rows) and any parent: Int {
+  is_repeated(a.content, rows) and any parent: Parent {
     has_parent(a.id, parent, rows) != has_parent(b.id, parent, rows)
   }
 }
@@ -87,7 +97,7 @@ pub fn number_repeats(rows: [Row]) -> Map<Text, Int> {
 
   prove every a in rows {
     every b in rows {
-      (parents[a.id] != parents[b.id]) == any parent: Int {
+      (parents[a.id] != parents[b.id]) == any parent: Parent {
         has_parent(a.id, parent, rows) != has_parent(b.id, parent, rows)
       }
     }
@@ -106,9 +116,9 @@ pub fn number_repeats(rows: [Row]) -> Map<Text, Int> {
 }
 
 // Where some words were said, and in reply to what.
-data Occasion { ticket: Text, parents: Set<Int> }
+data Occasion { ticket: Text, parents: Set<Parent> }
 
-fn Occasion.of(row: Row, parents: Map<Text, Set<Int>>) -> Occasion {
+fn Occasion.of(row: Row, parents: Map<Text, Set<Parent>>) -> Occasion {
   Occasion { ticket: row.ticket, parents: parents[row.id] }
 }
 
@@ -120,18 +130,18 @@ fn Occasion.is_unrelated_to(self, other: Occasion) -> Bool {
 fn find_occasion(
   repeated: Map<Content, List<Occasion>>,
   content: Content,
-  parents: Set<Int>,
+  parents: Set<Parent>,
 ) -> Int? {
   (try repeated.get(content)).find_where(occasion => occasion.parents == parents)
 }
 
 spec fn Occasion.is_of(self, row: Row, rows: [Row]) -> Bool {
   @ticket == row.ticket
-    and every parent: Int { @parents.has(parent) == has_parent(row.id, parent, rows) }
+    and every parent: Parent { @parents.has(parent) == has_parent(row.id, parent, rows) }
 }
 
 // Returns the occasions of each content that was repeated.
-fn find_repeated(rows: [Row], parents: Map<Text, Set<Int>>) -> Map<Content, List<Occasion>> {
+fn find_repeated(rows: [Row], parents: Map<Text, Set<Parent>>) -> Map<Content, List<Occasion>> {
   proved require are_parents(parents, rows)
   claim every row in rows { result.has(row.content) == is_repeated(row.content, rows) }
   claim every row in rows {
@@ -192,7 +202,7 @@ proof fn shows_repeats(occasions: [Occasion], content: Content, rows: [Row]) {
   }
 }
 
-fn find_occasions(rows: [Row], parents: Map<Text, Set<Int>>) -> Map<Content, List<Occasion>> {
+fn find_occasions(rows: [Row], parents: Map<Text, Set<Parent>>) -> Map<Content, List<Occasion>> {
   proved require are_parents(parents, rows)
   claim every content, occasions in result { are_occasions(occasions, content, rows) }
   claim every row in rows { row.content.text.is_empty() or result.has(row.content) }
@@ -218,45 +228,51 @@ fn find_occasions(rows: [Row], parents: Map<Text, Set<Int>>) -> Map<Content, Lis
   found
 }
 
-spec fn are_parents(parents: Map<Text, Set<Int>>, rows: [Row]) -> Bool {
+spec fn are_parents(parents: Map<Text, Set<Parent>>, rows: [Row]) -> Bool {
   every row in rows {
     parents.get(row.id) is some(found)
-      and every parent: Int { found.has(parent) == has_parent(row.id, parent, rows) }
+      and every parent: Parent { found.has(parent) == has_parent(row.id, parent, rows) }
   }
 }
 
-fn find_parents(rows: [Row]) -> Map<Text, Set<Int>> {
+fn find_parents(rows: [Row]) -> Map<Text, Set<Parent>> {
   proved require has_clear_ids(rows)
   claim are_parents(result, rows)
 
   firsts = find_firsts(rows)
-  var parents = Map<Text, Set<Int>>()
+  var parents = Map<Text, Set<Parent>>()
   for done, row in rows {
     invariant every seen in rows[..done] { parents.has(seen.id) }
     invariant every id, found in parents {
-      every parent: Int {
+      every parent: Parent {
         found.has(parent)
           == any seen in rows[..done] { seen.id == id and names(seen, parent, rows) }
       }
     }
 
     named = find_named(row, firsts)
-    prove every parent: Int { named.has(parent) == names(row, parent, rows) }
+    prove every parent: Parent { named.has(parent) == names(row, parent, rows) }
     parents.get_or_insert(row.id, Set()).add_all(named)
   }
 
   parents
 }
 
-fn find_named(row: Row, firsts: Map<Text, Int>) -> Set<Int> {
-  claim every parent: Int {
+fn Parent.of(id: Str, firsts: Map<Text, Int>) -> Parent {
+  if firsts.get(id) is some(first) { :first_row(first) } else { :missing(id) }
+}
+
+fn find_named(row: Row, firsts: Map<Text, Int>) -> Set<Parent> {
+  claim every parent: Parent {
     result.has(parent)
-      == (firsts.get(row.id) != parent and any id in row.replies_to { firsts.get(id) == parent })
+      == (Parent.of(row.id, firsts) != parent
+        and any id in row.replies_to { Parent.of(id, firsts) == parent })
   }
 
-  var named = Set<Int>()
+  var named = Set<Parent>()
   for id in row.replies_to {
-    if firsts.get(id) is some(parent) and firsts.get(row.id) != parent { named.add(parent) }
+    parent = Parent.of(id, firsts)
+    if parent != Parent.of(row.id, firsts) { named.add(parent) }
   }
 
   named
@@ -264,6 +280,10 @@ fn find_named(row: Row, firsts: Map<Text, Int>) -> Set<Int> {
 
 fn find_firsts(rows: [Row]) -> Map<Text, Int> {
   proved require has_clear_ids(rows)
+  claim every id: Text {
+    result.has(id) == any row in rows { row.id == id }
+  }
+
   claim every id: Text {
     every first: Int { (result.get(id) == first) == stands_for(first, id, rows) }
   }
@@ -283,4 +303,73 @@ fn find_firsts(rows: [Row]) -> Map<Text, Int> {
   }
 
   by_id
+}
+
+// Says that two ids are one and the same, or name rows with one time, sender, role and text.
+spec fn name_alike(a: Text, b: Text, rows: [Row]) -> Bool {
+  a == b or any x in rows {
+    any y in rows { x.id == a and y.id == b and x.content == y.content }
+  }
+}
+
+// Says that some row with this id replies to another message, which needn't be in the export.
+spec fn is_reply_to(id: Text, parent: Text, rows: [Row]) -> Bool {
+  not name_alike(id, parent, rows)
+    and any row in rows { row.id == id and row.replies_to.has(parent) }
+}
+
+// Says that both are replies, with no parent in common. It goes by the ids as they're written, so
+// that it can't share a mistake with Parent.
+pub spec fn reply_to_different_parents(a: Text, b: Text, rows: [Row]) -> Bool {
+  (any parent: Text { is_reply_to(a, parent, rows) })
+    and (any parent: Text { is_reply_to(b, parent, rows) })
+    and every x: Text {
+      every y: Text {
+        if is_reply_to(a, x, rows) and is_reply_to(b, y, rows) { not name_alike(x, y, rows) }
+      }
+    }
+}
+
+pub proof fn shows_a_repeat(a: Row, b: Row, rows: [Row]) {
+  require has_clear_ids(rows) and rows.has(a) and rows.has(b)
+  require a.content == b.content and a.ticket == b.ticket
+  require reply_to_different_parents(a.id, b.id, rows)
+  claim a.id != b.id and (a.content.text.is_empty() or is_repeat(a, b, rows))
+
+  prove every id: Text {
+    any parent: Parent { parent.has_id(id, rows) }
+  } by {
+    names_a_parent(id, rows)
+  }
+
+  prove every parent: Parent {
+    every x: Text {
+      every y: Text {
+        if parent.has_id(x, rows) and parent.has_id(y, rows) { name_alike(x, y, rows) }
+      }
+    }
+  }
+
+  prove every parent: Parent {
+    every x: Text {
+      every y: Text {
+        if parent.has_id(x, rows) and name_alike(x, y, rows) { parent.has_id(y, rows) }
+      }
+    }
+  }
+
+  prove any parent: Parent { has_parent(a.id, parent, rows) }
+  prove any parent: Parent { has_parent(b.id, parent, rows) }
+  prove are_unrelated_replies(a, b, rows)
+}
+
+proof fn names_a_parent(id: Text, rows: [Row]) {
+  claim any parent: Parent { parent.has_id(id, rows) }
+
+  if rows.find_where(row => row.id == id) is some(at)
+      and rows.find_where(row => row.content == rows[at].content) is some(first) {
+    prove Parent.first_row(first).has_id(id, rows)
+  } else {
+    prove Parent.missing(id).has_id(id, rows)
+  }
 }
