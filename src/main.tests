@@ -562,3 +562,36 @@ test "a reply to a missing parent has copies as any other reply does" with scena
     )
   })
 }
+
+fn no_column(name: Str) -> Text {
+  "arcs: warning: the export has no \"{name}\" column, so --chat may hide a question\n"
+}
+
+test "--chat warns if the ticket column is misnamed" with scenarios {
+  input = """
+    id,time,sender,role,reply_to,ticket_id,channel,text
+    a,2027-01-04T09:00:00Z,Jo,customer,,7,chat,Refund?
+    b,2027-01-04T09:01:00Z,Sam,agent,,8,chat,Hello
+    """
+  with_tool(() => {
+    expect run_command("--chat chat --open", input: input) == CommandResult {
+      stderr: no_column("ticket")
+        + "arcs: 2 messages, 0 unanswered, 0 duplicates removed, 0 folded, 0 crossings\n",
+    }
+  })
+}
+
+test "--chat warns if the text column is misnamed" with scenarios {
+  input = """
+    id,time,sender,role,reply_to,ticket,channel,body
+    a,2027-01-04T09:00:00Z,Jo,customer,,7,chat,Refund?
+    b,2027-01-04T09:01:00Z,Jo,customer,,7,chat,Tracking?
+    c,2027-01-04T09:02:00Z,Sam,agent,b,7,chat,It is X1.
+    """
+  with_tool(() => {
+    expect run_command("--chat chat --open", input: input) == CommandResult {
+      stderr: no_column("text")
+        + "arcs: 3 messages, 0 unanswered, 0 duplicates removed, 0 folded, 0 crossings\n",
+    }
+  })
+}
