@@ -595,3 +595,56 @@ test "--chat warns if the text column is misnamed" with scenarios {
     }
   })
 }
+
+table Column | heading: Str   | cell: Str | is_there: Bool {
+  filled     | ",NAME"        | ",chat"   | true
+  blank      | ",NAME"        | ","       | true
+  padded     | ", NAME\u{a0}" | ",chat"   | true
+  misnamed   | ",NAME_id"     | ",chat"   | false
+  left_out   | ""             | ""        | false
+}
+
+// Returns a header, and the first `count` of a question with a missing parent and an unlinked
+// reply.
+fn export_with(ticket: Column, channel: Column, text: Column, count: RowCount) -> Text {
+  var header = "id,time,sender,role,reply_to", cells = ""
+  for (name, column) in [("text", text), ("channel", channel), ("Ticket", ticket)] {
+    header += column.heading.replace("NAME", name)
+    cells += column.cell
+  }
+
+  rows = ["q,2027-01-04T09:00:00Z,Jo,customer,gone", "r,2027-01-04T09:01:00Z,Sam,agent,"]
+  header + rows[..count].map(row => "\n{row}{cells}").join("")
+}
+
+type RowCount = Int where 0 <= it <= 2
+
+fn Column.or_blank(self) -> Column {
+  if @is_there { self } else { :blank }
+}
+
+test "a missing column differs from a blank one only by --chat's warning" (
+  ticket: Column,
+  channel: Column,
+  text: Column,
+  count: RowCount,
+  is_list: Bool,
+) with scenarios {
+  with_tool(() => {
+    for chats in ["", "--chat chat", "--chat chat --chat sms", "--chat ''"] {
+      options = if is_list { "{chats} --open" } else { "{chats}" }
+      whole = run_command(
+        options,
+        input: export_with(ticket.or_blank(), channel.or_blank(), text.or_blank(), count),
+      )
+      expect whole.exit_code == 0 and not whole.stderr.contains("column")
+
+      var lines = whole.stderr.lines().map(line => "{line}\n")
+      after_channels = lines.count(line => line.contains("no row has the channel"))
+      if chats != "" and not text.is_there { lines.insert(after_channels, no_column("text")) }
+      if chats != "" and not ticket.is_there { lines.insert(after_channels, no_column("ticket")) }
+      expect run_command(options, input: export_with(ticket, channel, text, count))
+        == CommandResult { ..whole, stderr: lines.join("") }
+    }
+  })
+}
