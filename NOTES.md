@@ -30,6 +30,7 @@ None.
 - A guess's 30 minutes go by the clock in UTC, to the nanosecond. A `reply_to` is blank if it has no id, so one that names a missing message, or its own, isn't. If it has several, in any of its copies, it's enough that one names a customer's message in between.
 - A "thanks" that has a guessed answer is answered, and so isn't a sign-off. A sign-off's words are in ASCII letters, with only a space inside "thank you".
 - A `--chat` name that no row has gets one warning, however often it's given, before the warnings about lines. `--chat ""` names no channel and gets that warning, so an export with no `channel` column can't be read as chat.
+- With any `--chat`, the warnings about missing columns come after those about channels and before those about lines, `ticket` first.
 - A fold is three or more routine messages in a row, which are all old or all newer. A message is old if it's dated before `--fold-before`'s time, to the nanosecond, and without that option none is. An old message is routine unless rule 4 or 7 keeps it in sight.
 - A newer message is routine if it replies or is replied to, by a stated reply or a guessed answer, and each of those replies comes within three places, and neither touches nor skips a note or an unanswered message. But it isn't if it's the first or the last, or if its tickets or channels differ from those of the one before it. A sign-off isn't routine, but a reply may touch or skip it. Old messages count in all of this as they would without the option, so a reply to a folded note stays in sight.
 - An agent's public reply to a customer's message, or to a copy of it, is slow if it's dated more than 24 hours later, even if another reply came sooner. The hours go by the clock in UTC, so a leap second adds nothing. Those two messages are never folded, but unlike a note, they don't keep their neighbors out of a fold.

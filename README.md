@@ -42,6 +42,10 @@ An answer is **slow** if it's dated more than 24 hours after that message, even 
 ## Live chat
 `--chat NAME` says that a channel is live chat, and may be repeated. Names are compared exactly, and one that no row has gets a warning. Two messages share a chat if each has a row with the same named channel and the same ticket. Rows with no ticket count as one ticket.
 
+If the header lacks `ticket` or `text`, perhaps because it's misnamed, `--chat` warns of each and goes on. A column that's there but blank gets no warning.
+
+    arcs: warning: the export has no "ticket" column, so --chat may hide a question
+
 A customer's message that has no answer may get a **guessed answer**. That can only be the next agent's message on the line that shares a chat with it, and it must be dated at most 30 minutes later.
 - If the customer's text has no question mark (`?`, `？` or `؟`), the agent's `reply_to` must be blank in every copy, or name a customer's message that comes between them and shares a chat with the first.
 - If it has one, `reply_to` must be blank in every copy, and no such message between them may have a question mark too.

@@ -88,7 +88,7 @@ fn exchange_at(asked: Str, replied: Str) -> List<Row> {
     id,time,sender,role,reply_to,text
     q,{asked},Ann,customer,,q
     r,{replied},Bo,agent,q,r
-    """)
+    """).rows
 }
 
 test "a leap second is before the next second, and 100 ns are enough to come first" {

@@ -20,18 +20,21 @@ pub data Row {
   channel: Text,
 }
 
+// `columns` names those that were read, which tells a missing column from a blank one.
+pub data Export { columns: List<Text>, rows: List<Row> }
+
 pub data Invalid { line: Int, problem: Text }
 
 const required_columns: [Str; 5] = ["id", "time", "sender", "role", "reply_to"]
 const optional_columns: [Str; 3] = ["ticket", "channel", "text"]
 
-pub fn parse(text: Str) -> List<Row> {
-  read_rows(text) catch csv.ParseError(e) {
+pub fn parse(text: Str) -> Export {
+  read_csv(text) catch csv.ParseError(e) {
     fail Invalid { line: e.line, problem: "{e.kind.message()}" }
   }
 }
 
-fn read_rows(text: Str) -> List<Row> {
+fn read_csv(text: Str) -> Export {
   var reader = csv.reader(text, ',')
   _ = reader.next()
   columns = find_columns(reader.row, reader.line)
@@ -46,7 +49,7 @@ fn read_rows(text: Str) -> List<Row> {
     rows.push(read_row(Record { line: reader.line, cells: reader.row, columns }))
   }
 
-  rows
+  Export { columns: columns.keys(), rows }
 }
 
 // csv.named_reader would refuse any repeated name, even of a column that's ignored.

@@ -8,7 +8,7 @@ test "reads every column, in any order and case, and skips unknown ones" {
     Ticket, ID ,time,sender,role,priority,channel,reply_to,text
     T1,m3,1970-01-01T01:00:05+01:00, Ann ,Customer,high,email,m1; m2;,"Where is
       my order, please?"
-    """)
+    """).rows
   content = Content {
     time: Instant { second: Moment.from_seconds(5) },
     sender: "Ann",
@@ -22,17 +22,18 @@ test "reads every column, in any order and case, and skips unknown ones" {
 }
 
 test "the ticket, the channel and the text may be left out" {
-  row = parse("\u{feff}{header}m1,2027-01-04T09:30:00Z,Bo,note,\r\n")[0]
+  row = parse("\u{feff}{header}m1,2027-01-04T09:30:00Z,Bo,note,\r\n").rows[0]
   expect row.ticket == "" and row.channel == "" and row.content.text == ""
   expect row.replies_to.is_empty()
 }
 
 test "a column that's ignored may have another's name" {
-  expect parse("Tag,Tag,{header}a,b,m1,2027-01-04T09:30:00Z,Bo,note,")[0].id == "m1"
+  expect parse("Tag,Tag,{header}a,b,m1,2027-01-04T09:30:00Z,Bo,note,").rows[0].id == "m1"
 }
 
 test "a no-break space beside a column's name doesn't hide the column" {
-  expect parse("text\u{a0},{header}Hi,m1,2027-01-04T09:30:00Z,Bo,note,")[0].content.text == "Hi"
+  expect parse("text\u{a0},{header}Hi,m1,2027-01-04T09:30:00Z,Bo,note,").rows[0].content.text
+    == "Hi"
 }
 
 const full_row: List<(Text, Text)> = [
@@ -67,7 +68,7 @@ test "a row is the same however its header is written" (extras: List<ExtraColumn
     column.0 = "{space}{column.0}{space}"
   }
 
-  expect parse(export_of(columns)) == parse(export_of(full_row))
+  expect parse(export_of(columns)).rows == parse(export_of(full_row)).rows
 }
 
 test "a column that's read can't be named twice" {
@@ -75,14 +76,16 @@ test "a column that's read can't be named twice" {
   expect parse(export_of(full_row + [(name.upper_ascii(), value)])) fails Invalid { line: 1, .. }
 }
 
-fn time_in(cell: Str) -> Instant { parse("{header}m1,{cell},Ann,customer,")[0].content.time }
+fn time_in(cell: Str) -> Instant {
+  parse("{header}m1,{cell},Ann,customer,").rows[0].content.time
+}
 
 test "a time is read to the nanosecond, and a leap second stays in its own day" {
   expect time_in("1970-01-01T00:00:00.0000000019Z") == Instant { second: Moment.epoch(), nanos: 1 }
   expect time_in("2016-12-31T23:59:60Z").second == time_in("2016-12-31T23:59:59Z").second
 }
 
-test "a header alone is an empty export" { expect parse(header).is_empty() }
+test "a header alone is an empty export" { expect parse(header).rows.is_empty() }
 
 table Mistake | row: Str                                | problem: Str {
   no_id       | ",2027-01-04T09:30:00Z,Ann,customer,"   | "the id is blank"
@@ -122,6 +125,6 @@ test "damaged input doesn't hang or panic" (position: u16, new_byte: u8?) {
   if new_byte is some(byte) { input[index] = byte } else { input.truncate(index) }
   _ = tasks.isolated(
     limits: tasks.Limits { cpu: :total(1s), memory: 1 << 28 },
-    () => parse(input.utf8_lossy()).size catch _ { 0 },
+    () => parse(input.utf8_lossy()).rows.size catch _ { 0 },
   )
 }

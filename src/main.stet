@@ -38,6 +38,10 @@ table Cause    | exit_code: u8 {
 
 data Failure { cause: Cause, message: Text }
 
+fn refusal(invalid: export.Invalid) -> Failure {
+  Failure { cause: :bad_export, message: "line {invalid.line}: {invalid.problem}" }
+}
+
 fn read_fold_before(written: Text?) -> Instant? {
   Instant.parse(try written) else fail Failure {
     cause: :bad_usage,
@@ -77,9 +81,8 @@ fn run(options: Options) {
 
   fold_before = read_fold_before(options.fold_before)
   text = read_export(options.file)
-  conversation = Conversation.of(export.parse(text), options.chat) catch e {
-    fail Failure { cause: :bad_export, message: "line {e.line}: {e.problem}" }
-  }
+  parsed = export.parse(text) catch e { fail refusal(e) }
+  conversation = Conversation.of(parsed.rows, options.chat) catch e { fail refusal(e) }
 
   would_overwrite = would_overwrite_export(options, text) catch e {
     fail Failure { cause: :write_failed, message: "{e}" }
@@ -91,6 +94,10 @@ fn run(options: Options) {
 
   for name in warnings.unknown_channels(conversation) {
     say("warning: no row has the channel \"{name}\"")
+  }
+
+  for name in warnings.missing_chat_columns(conversation, parsed.columns) {
+    say("warning: the export has no \"{name}\" column, so --chat may hide a question")
   }
 
   for warning in warnings.find(conversation) {

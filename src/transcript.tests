@@ -153,14 +153,16 @@ fn names_shown(listed: Page) -> List<Text> {
 }
 
 test "each row says which tickets its message is in" {
-  page = page_of(export.parse("""
-    id,ticket,channel,time,sender,role,reply_to,text
-    a1,SUPPORT-4711,email,2027-01-04T09:00:00Z,Jo,customer,,When will an engineer come?
-    b1,SUPPORT-4790,email,2027-01-04T10:00:00Z,Jo,customer,,Can I borrow a router?
-    c1,SUPPORT-4711,email,2027-01-04T11:00:00Z,Jo,customer,,Will I be credited for the lost days?
-    c1,SUPPORT-4790,email,2027-01-04T11:00:00Z,Jo,customer,,Will I be credited for the lost days?
-    c1,BILLING-2027-00018,email,2027-01-04T11:00:00Z,Jo,customer,,Will I be credited for the lost days?
-    """))
+  page = page_of(
+    export.parse("""
+      id,ticket,channel,time,sender,role,reply_to,text
+      a1,SUPPORT-4711,email,2027-01-04T09:00:00Z,Jo,customer,,When will an engineer come?
+      b1,SUPPORT-4790,email,2027-01-04T10:00:00Z,Jo,customer,,Can I borrow a router?
+      c1,SUPPORT-4711,email,2027-01-04T11:00:00Z,Jo,customer,,Will I be credited for the lost days?
+      c1,SUPPORT-4790,email,2027-01-04T11:00:00Z,Jo,customer,,Will I be credited for the lost days?
+      c1,BILLING-2027-00018,email,2027-01-04T11:00:00Z,Jo,customer,,Will I be credited for the lost days?
+      """).rows
+  )
   expect page.with_class("quiet")[0].text
     == "3 messages, 3 unanswered, 2 duplicates removed, 0 folded, 0 crossings"
   expect list_on(page).map(listed => names_shown(listed).join(" ")) == [

@@ -1,5 +1,5 @@
-// Finds the replies that the export got wrong, and the names that --chat did. They don't stop the
-// picture, but they may be why a message looks unanswered.
+// Finds the replies and columns that the export got wrong, and the names that --chat did. They
+// don't stop the picture, but they may be why a message looks answered or unanswered.
 import ./conversation { Conversation }
 import ./instant { Instant }
 
@@ -38,4 +38,11 @@ pub fn unknown_channels(conversation: Conversation) -> List<Text> {
   Set.of(conversation.chat_channels)
     .keys()
     .filter(name => not conversation.messages.any(message => message.channels().has(name)))
+}
+
+// Without tickets, a guess can come from another chat. Without texts, it sees no question mark.
+pub fn missing_chat_columns(conversation: Conversation, columns: [Text]) -> List<Text> {
+  if conversation.chat_channels.is_empty() { return [] }
+  needed: List<Text> = ["ticket", "text"]
+  needed.filter(name => not columns.has(name))
 }
