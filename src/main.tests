@@ -648,3 +648,23 @@ test "a missing column differs from a blank one only by --chat's warning" (
     }
   })
 }
+
+test "--chat finds a name with a full-width space or two spaces, but not in other capitals"
+    with scenarios {
+  input = """
+    id,time,sender,role,reply_to,ticket,channel,text
+    a,2027-01-04T09:00:00Z,Jo,customer,,7,LINE\u{3000}チャット,Refund?
+    b,2027-01-04T09:01:00Z,Sam,agent,,7,LINE\u{3000}チャット,Yes
+    c,2027-01-04T09:02:00Z,Jo,customer,,8,Live  chat,Tracking?
+    d,2027-01-04T09:03:00Z,Sam,agent,,8,Live  chat,It is X1.
+    e,2027-01-04T09:04:00Z,Jo,customer,,9,live chat,Open today?
+    f,2027-01-04T09:05:00Z,Sam,agent,,9,live chat,Until six.
+    """
+  options = "--chat 'LINE\u{3000}チャット' --chat 'Live  chat' --open"
+  with_tool(() => {
+    expect run_command(options, input: input) == CommandResult {
+      stdout: "5\te\t2027-01-04 09:04\t9\tOpen today?\n",
+      stderr: "arcs: 6 messages, 1 unanswered, 0 duplicates removed, 0 folded, 0 crossings\n",
+    }
+  })
+}
