@@ -1,4 +1,5 @@
 // These tests run the real main on a simulated machine.
+import shlex
 import server/scenarios { CommandResult, read_file, run_command, write_file }
 import ./reading { Sample }
 import ./stories { Story, number_of }
@@ -667,4 +668,58 @@ test "--chat finds a name with a full-width space or two spaces, but not in othe
       stderr: "arcs: 6 messages, 1 unanswered, 0 duplicates removed, 0 folded, 0 crossings\n",
     }
   })
+}
+
+table Piece  | written: Str {
+  word       | "chat"
+  space      | " "
+  tab        | "\t"
+  line_break | "\r\n"
+  no_break   | "\u{a0}"
+  full_width | "\u{3000}"
+  zero_width | "\u{200b}"
+  dash       | "-"
+  option     | "--open"
+  quote      | "\""
+  comma      | ","
+}
+
+// Runs an export with a question and an unlinked answer in this channel, which --chat names.
+fn expect_chat_finds(name: Str) {
+  cell = "\"{name.replace("\"", "\"\"")}\""
+  input = """
+    id,time,sender,role,reply_to,ticket,channel,text
+    a,2027-01-04T09:00:00Z,Jo,customer,,7,{cell},Refund?
+    b,2027-01-04T09:01:00Z,Sam,agent,,7,{cell},Yes
+    """
+  expected = if name.char_list().all(c => c.is_space()) {
+    CommandResult {
+      stdout: "1\ta\t2027-01-04 09:00\t7\tRefund?\n",
+      stderr: as_lines([
+        "arcs: warning: no row has the channel \"\"",
+        "arcs: 2 messages, 1 unanswered, 0 duplicates removed, 0 folded, 0 crossings",
+      ]),
+    }
+  } else {
+    CommandResult {
+      stderr: "arcs: 2 messages, 0 unanswered, 0 duplicates removed, 0 folded, 0 crossings\n",
+    }
+  }
+
+  with_tool(
+    () => expect run_command(shlex.join(["--chat", name, "--open"]), input: input) == expected
+  )
+}
+
+test "any cell that isn't blank names its channel when it's copied to --chat" (
+  pieces: List<Piece>,
+  ending: Text,
+) with scenarios {
+  start = pieces.map(piece => piece.written).join("")
+  expect_chat_finds(start)
+  expect_chat_finds(start + ending.replace("\u{0}", ""))  // No command line can hold a NUL.
+}
+
+test "--chat takes a name that starts with a dash, and a blank one names nothing" with scenarios {
+  expect_chat_finds(each("-chat", "--open", "--", "--help", "", " \u{3000}"))
 }
