@@ -18,9 +18,10 @@ None.
 12. `--fold-before` never folds a message dated at or after its time that would be in sight without it.
 13. `--fold-before` never changes a message's number, or the lines that `--open` prints.
 14. Two replies with different ids in one ticket, and no parent in common, are never counted as one message, whether or not their parents are in the export.
+15. A channel's name that isn't blank, copied from its cell to `--chat`, always names that channel.
 
 ## Other rules
-- Whitespace in a cell doesn't matter: each run of it is one space. Column names and roles may be in any case, but ids, senders and texts are compared exactly.
+- Whitespace in a cell or a `--chat` name doesn't matter: each run of it is one space. Column names and roles may be in any case, but ids, senders and texts are compared exactly.
 - Without a text, rows are copies only if they share an id, since two attachments can be sent at one instant.
 - In telling copies from repeated words, rows with no ticket count as being in one ticket.
 - An export in which one id names two different messages is refused, with both lines. So is a header that repeats a column that's read, and any bad row, since skipping it could hide a question.
@@ -29,7 +30,8 @@ None.
 - Times are read to the nanosecond, leap seconds included, and shown in UTC. The line's stops are evenly spaced, whatever the time between them.
 - A guess's 30 minutes go by the clock in UTC, to the nanosecond. A `reply_to` is blank if it has no id, so one that names a missing message, or its own, isn't. If it has several, in any of its copies, it's enough that one names a customer's message in between.
 - A "thanks" that has a guessed answer is answered, and so isn't a sign-off. A sign-off's words are in ASCII letters, with only a space inside "thank you".
-- A `--chat` name that no row has gets one warning, however often it's given, before the warnings about lines. `--chat ""` names no channel and gets that warning, so an export with no `channel` column can't be read as chat.
+- A `--chat` name that no row has gets one warning, however often it's given and however it's spaced, before the warnings about lines. A blank name names no channel and gets that warning, so an export with no `channel` column can't be read as chat.
+- `--chat` takes the next argument as its name even if that starts with a dash, by rule 15. So `--chat --open` warns that no row has the channel `--open`.
 - With any `--chat`, the warnings about missing columns come after those about channels and before those about lines, `ticket` first.
 - A fold is three or more routine messages in a row, which are all old or all newer. A message is old if it's dated before `--fold-before`'s time, to the nanosecond, and without that option none is. An old message is routine unless rule 4 or 7 keeps it in sight.
 - A newer message is routine if it replies or is replied to, by a stated reply or a guessed answer, and each of those replies comes within three places, and neither touches nor skips a note or an unanswered message. But it isn't if it's the first or the last, or if its tickets or channels differ from those of the one before it. A sign-off isn't routine, but a reply may touch or skip it. Old messages count in all of this as they would without the option, so a reply to a folded note stays in sight.

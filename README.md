@@ -40,7 +40,7 @@ A customer's message is **answered** if an `agent` message that isn't dated befo
 An answer is **slow** if it's dated more than 24 hours after that message, even if another came sooner. Neither it nor the message is folded. The message still counts as answered, and isn't red.
 
 ## Live chat
-`--chat NAME` says that a channel is live chat, and may be repeated. Names are compared exactly, and one that no row has gets a warning. Two messages share a chat if each has a row with the same named channel and the same ticket. Rows with no ticket count as one ticket.
+`--chat NAME` says that a channel is live chat, and may be repeated. You can copy the name from its cell, since any run of whitespace counts as one space in both, and is dropped at the ends. Capitals matter, and a name that no row has gets a warning. Two messages share a chat if each has a row with the same named channel and the same ticket. Rows with no ticket count as one ticket.
 
 If the header lacks `ticket` or `text`, perhaps because it's misnamed, `--chat` warns of each and goes on. A column that's there but blank gets no warning.
 

@@ -105,9 +105,11 @@ fn read_row(record: Record) -> Row {
 
 // Each run of whitespace becomes one space, since copies of a message are often wrapped
 // differently.
+pub fn tidy_spaces(written: Str) -> Text { unicode.words(written).join(" ") }
+
 fn cell(record: Record, column: Str) -> Text {
   at = record.columns.get(column) else return ""
-  unicode.words(record.cells[at]).join(" ")
+  tidy_spaces(record.cells[at])
 }
 
 fn required_cell(record: Record, column: Str) -> Text {

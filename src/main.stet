@@ -14,12 +14,12 @@ import ./warnings
 // Draws a customer's messages on one line, with replies as arcs, and highlights the unanswered
 // ones.
 data Options {
-  file: cli.File?,     // the export, as CSV (default: standard input)
-  out: cli.File?,      // save the picture or the list here (default: standard output)
-  no_fold: Bool,       // show routine messages too
-  fold_before: Text?,  // fold the history before this time, even with --no-fold
-  chat: List<Text>,    // read this channel as live chat, and guess its answers
-  open: Bool,          // list the unanswered messages as text, in place of the picture
+  file: cli.File?,          // the export, as CSV (default: standard input)
+  out: cli.File?,           // save the picture or the list here (default: standard output)
+  no_fold: Bool,            // show routine messages too
+  fold_before: Text?,       // fold the history before this time, even with --no-fold
+  chat: List<cli.AnyText>,  // read this channel as live chat, and guess its answers
+  open: Bool,               // list the unanswered messages as text, in place of the picture
 }
 
 Options is cli.Cli {
@@ -82,7 +82,8 @@ fn run(options: Options) {
   fold_before = read_fold_before(options.fold_before)
   text = read_export(options.file)
   parsed = export.parse(text) catch e { fail refusal(e) }
-  conversation = Conversation.of(parsed.rows, options.chat) catch e { fail refusal(e) }
+  chat_channels = options.chat.map(name => export.tidy_spaces(Text(name)))
+  conversation = Conversation.of(parsed.rows, chat_channels) catch e { fail refusal(e) }
 
   would_overwrite = would_overwrite_export(options, text) catch e {
     fail Failure { cause: :write_failed, message: "{e}" }

@@ -298,7 +298,11 @@ test "a --chat name that no row has gets one warning" with scenarios {
     m1,7,livechat,2027-01-04T09:00:00Z,Jo,customer,,Where is my order?
     m2,7,livechat,2027-01-04T09:01:00Z,Ida,agent,,At the depot.
     """
-  options = each("--chat Livechat", "--chat Livechat --chat Livechat")
+  options = each(
+    "--chat Livechat",
+    "--chat Livechat --chat Livechat",
+    "--chat ' Livechat' --chat 'Livechat '",
+  )
   with_tool(() => {
     expect run_command("{options} --open", input: input) == CommandResult {
       stdout: "1\tm1\t2027-01-04 09:00\t7\tWhere is my order?\n",
