@@ -33,3 +33,39 @@ test "an Arabic or Hebrew message with Latin words reads from the right" {
   expect shown(listed.with_class("words")[0].text) == seen
   expect shown(listed.named("title")[0].text).ends_with("): {seen}")
 }
+
+type Side = left | right
+
+// Only letters have a side that they start from.
+table Word      | written: Str     | start: Side? {
+  latin         | "iPad"           | :left
+  hebrew        | "\u{5d0}\u{5d1}" | :right
+  arabic        | "\u{627}\u{62f}" | :right
+  number        | "4711-2"         | none
+  arabic_number | "\u{661}\u{662}" | none
+  question_mark | "?"              | none
+  long_latin    | "one two three four five six seven eight nine ten eleven twelve thirteen!" | :left
+  long_number   | "10 11 12 13 14 15 16 17 18 19 20 21 22 23 24 25 26 27 28 29 30 31 32 33 34 35 36 37 38 39" | none
+}
+
+fn starts_from_right(words: [Word]) -> Bool {
+  words.filter_map(word => word.start).first() == :right
+}
+
+test "a message runs as its first letter does, when it's wrapped, cut or pointed at" (
+  words: List<Word>,
+) {
+  var question = row("q", 1, :customer)
+  question.content.text = words.map(word => word.written).join(" ")
+  from_right = starts_from_right(words)
+  for parent in ["", "q"] {
+    page = page_of([question, row("r", 2, :agent, parent)])
+    listed = page.inside(page.with_class("row")[0])
+    for line in listed.with_class("words") {
+      expect shown(line.text) == shown(without_marks(line.text), from_right)
+    }
+
+    expect shown(listed.named("title")[0].text)
+      == "customer (q): {shown(question.content.text, from_right)}"
+  }
+}
