@@ -72,6 +72,9 @@ However old they are, **an unanswered message, a sign-off, and a slow answer wit
 
 Newer messages are routine or not as usual, but never share a fold with old ones, so one or two that are cut off from a fold come into sight. With `--no-fold` as well, only old messages fold. The messages' numbers and the lines of `--open` don't change.
 
+## Right-to-left text
+In the picture, **a text runs in the direction of its first letter**, on every line that it's wrapped to, and in tooltips too. So a message that begins in Arabic or Hebrew reads from the right, even if it has Latin words, and one that begins with "iPhone" reads from the left. Digits and punctuation aren't letters, and a text with no letter reads from the left.
+
 ## What's still open
 `--open` prints plain text in place of the picture, with or without `--chat`, and `--out` saves it. Each red message has a line, in the picture's order, with five fields between tabs: its number in the picture, its first row's id, its time in UTC, its tickets with `;` between them, and its whole text.
 

@@ -69,3 +69,21 @@ test "a message runs as its first letter does, when it's wrapped, cut or pointed
       == "customer (q): {shown(question.content.text, from_right)}"
   }
 }
+
+test "only a letter sets a text's direction, in any script" {
+  before = each("", "12 (", "\u{661}", "\u{200e}", "\u{200f}", "\u{1f600}", "\u{61f}")
+  from_right = each(
+    "\u{5d0}",
+    "\u{6cc}",
+    "\u{710}",
+    "\u{780}",
+    "\u{7ca}",
+    "\u{fb4f}",
+    "\u{fefc}",
+    "\u{10d00}",
+    "\u{1e900}",
+  )
+  from_left = each("a", "я", "\u{915}", "票")
+  expect Direction.of("{before}{from_right}{from_left}") == :right_to_left
+  expect Direction.of("{before}{from_left}{from_right}") == :left_to_right
+}

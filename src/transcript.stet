@@ -2,6 +2,7 @@
 import markup
 import ./conversation { Conversation }
 import ./diagram { Block }
+import ./direction { Direction, isolate }
 import ./folds { Stop }
 import ./marks { Mark, caption }
 import ./messages { channels_of, tickets_of }
@@ -66,6 +67,7 @@ fn extra_room(places: [List<Text>]) -> Int {
 // An unanswered message is shown in full, since the question may be at its very end.
 fn message_entry(conversation: Conversation, at: Size, instead: Set<Text>, guess: Size?) -> Entry {
   content = conversation.messages[at].content
+  flow = Direction.of(content.text)
   if not conversation.is_unanswered[at] {
     remarks: List<Text> = if guess is some(reply) {
       ["Taken as answered by message {reply + 1}."]
@@ -75,7 +77,11 @@ fn message_entry(conversation: Conversation, at: Size, instead: Set<Text>, guess
       []
     }
 
-    return Entry { sender: content.sender, lines: [fit(content.text, text_room)], remarks }
+    return Entry {
+      sender: content.sender,
+      lines: [flow.isolate(fit(content.text, text_room))],
+      remarks,
+    }
   }
 
   remark = if instead.is_empty() {
@@ -86,7 +92,7 @@ fn message_entry(conversation: Conversation, at: Size, instead: Set<Text>, guess
 
   Entry {
     sender: content.sender,
-    lines: wrap(content.text, text_room),
+    lines: wrap(content.text, text_room).map(line => flow.isolate(line)),
     remarks: wrap(remark, text_room),
   }
 }
@@ -138,7 +144,9 @@ fn draw_row(
   mark = Mark.of(conversation, stop)
   sent = conversation.messages[stop.start].content.time.second
   tooltip = conversation.messages[stop.start..stop.end]
-    .map(message => "{message.content.sender} ({message.copies[0].id}): {message.content.text}")
+    .map(
+      message => "{message.content.sender} ({message.copies[0].id}): {isolate(message.content.text)}"
+    )
     .join("\n")
   var place = List<Html>(), texts = List<Html>()
   for line in wrap_names(names, place_room + extra) { place.push(draw_names(place.size, line)) }

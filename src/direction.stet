@@ -1,0 +1,46 @@
+// Gives each text from the export the direction of its first letter, and keeps it from reordering
+// what stands beside it. That's done with Unicode's invisible isolates, and not with markup, since
+// a tooltip can't have any.
+import unicode
+
+const left_to_right_isolate = "\u{2066}"
+const right_to_left_isolate = "\u{2067}"
+const end_of_isolate = "\u{2069}"
+
+// A `plain` text has nothing that a browser would reorder, so it's left as it is.
+pub type Direction = plain | left_to_right | right_to_left
+
+pub fn Direction.of(text: Str) -> Direction {
+  if text.is_ascii() or not text.char_list().any(c => can_reorder(c)) { return :plain }
+  for c in text.chars {
+    if not unicode.is_letter(c) { continue }
+    return if is_in_right_to_left_script(c) { :right_to_left } else { :left_to_right }
+  }
+
+  :left_to_right
+}
+
+fn can_reorder(c: Char) -> Bool {
+  is_in_right_to_left_script(c) or is_isolate_mark(c) or c is '\u{200f}' | '\u{202a}'..='\u{202e}'
+}
+
+// Unicode keeps these blocks for Hebrew, Arabic and the like, with their digits and punctuation.
+fn is_in_right_to_left_script(c: Char) -> Bool {
+  c is '\u{590}'..='\u{8ff}' | '\u{fb1d}'..='\u{fdff}' | '\u{fe70}'..='\u{fefe}'
+    or c is '\u{10800}'..='\u{10fff}' | '\u{1e800}'..='\u{1efff}'
+}
+
+pub fn is_isolate_mark(c: Char) -> Bool { c is '\u{2066}'..='\u{2069}' }
+
+pub fn isolate(text: Str) -> Text { Direction.of(text).isolate(text) }
+
+// Takes a part of a text that has this direction. The part's own first letter may differ.
+pub fn Direction.isolate(self, part: Str) -> Text {
+  start = match self {
+    :plain => return part
+    :left_to_right => left_to_right_isolate
+    :right_to_left => right_to_left_isolate
+  }
+
+  "{start}{part}{end_of_isolate}"
+}
