@@ -87,3 +87,9 @@ test "only a letter sets a text's direction, in any script" {
   expect Direction.of("{before}{from_right}{from_left}") == :right_to_left
   expect Direction.of("{before}{from_left}{from_right}") == :left_to_right
 }
+
+test "a ticket's number isn't turned around by an Arabic channel's name" {
+  page = page_of(export.parse(mixed_export).rows)
+  places = page.inside(page.with_class("row")[2]).with_class("quiet")[1]
+  expect shown(places.text) == "{backward("دردشة")} · 4711-2"
+}
