@@ -1,3 +1,4 @@
+import unicode
 import ./bidi { shown, without_marks }
 import ./conversation { Conversation }
 import ./export { Row }
@@ -92,4 +93,111 @@ test "a ticket's number isn't turned around by an Arabic channel's name" {
   page = page_of(export.parse(mixed_export).rows)
   places = page.inside(page.with_class("row")[2]).with_class("quiet")[1]
   expect shown(places.text) == "{backward("دردشة")} · 4711-2"
+}
+
+// A cell has words and direction marks in any order, so its marks needn't be balanced.
+type Piece = word(Word) | mark(MarkNumber)
+type Pieces = List<Piece> where 1 <= it.size <= 5
+type MarkNumber = Int where 0 <= it < 12
+
+const marks =
+  "\u{2069}\u{202e}\u{2067}\u{2066}\u{2068}\u{202a}\u{202b}\u{202c}\u{202d}\u{200e}\u{200f}\u{61c}"
+
+data Phrase { written: Text, from_right: Bool = false }
+
+fn Phrase.of(pieces: [Piece]) -> Phrase {
+  written: List<Text> = pieces.map(piece => match piece {
+    :word(word) => "{word.written}"
+    :mark(number) => "{marks.char_list()[number]}"
+  })
+
+  words = pieces.filter_map(piece => if piece is :word(word) { word } else { none })
+  Phrase { written: written.join(""), from_right: starts_from_right(words) }
+}
+
+fn Phrase.alone(self) -> Text { shown(@written, @from_right) }
+
+data Cells { id: Pieces, sender: Pieces, text: Pieces, channel: Pieces, ticket: Pieces }
+
+fn Cells.row(self, number: Int) -> Row {
+  var made = row("{Phrase.of(@id).written}{"!".repeat(number)}", number - 9, :customer)
+  (made.content.sender, made.content.text) = (Phrase.of(@sender).written, Phrase.of(@text).written)
+  (made.channel, made.ticket) = (Phrase.of(@channel).written, Phrase.of(@ticket).written)
+  made
+}
+
+// Returns a picture with one fold, which holds these questions and an agent's answer to both.
+fn folded(questions: [Cells; 2]) -> Page {
+  (first, second) = (questions[0].row(0), questions[1].row(1))
+  page_of([first, second, Row { ..row("r", -1, :agent), replies_to: [first.id, second.id] }])
+}
+
+fn distinct(first: Pieces, second: Pieces) -> List<Phrase> {
+  var phrases: List<Phrase> = [Phrase.of(first)]
+  phrases.push_unique(Phrase.of(second))
+  phrases
+}
+
+// Expects the line to show the label and then the names, each as it looks alone. If the line was
+// cut, that's expected of the names before the cut.
+fn expect_list(line: Str, label: Str, names: [Phrase]) {
+  seen = shown(line)
+  for count in 0..=names.size {
+    start = "{label}{names[..count].map(name => name.alone()).join(", ")}"
+    if start.size < seen.replace("…", "").size { expect seen.starts_with(start) }
+    if count == names.size and not seen.contains("…") { expect seen == start }
+  }
+}
+
+test "no sender or ticket reorders its neighbors in the title, a fold's row or a lane" (
+  a: Cells,
+  b: Cells,
+) {
+  page = folded([a, b])
+  senders = distinct(a.sender, b.sender)
+  expect_list(page.with_class("title")[0].text, "Conversation with ", senders)
+  expect_list(
+    page.inside(page.with_class("row")[0]).named("text")[2].text,
+    "",
+    senders + [Phrase { written: "agent" }],
+  )
+
+  lanes = page.with_class("small")[1..]
+  for at, ticket in distinct(a.ticket, b.ticket) {
+    expect_list(lanes[at].text, "Ticket ", [ticket])
+    expect shown(page.inside(lanes[at]).named("title")[0].text) == ticket.alone()
+  }
+}
+
+test "a row's tooltip shows each sender, id and text as it looks alone" (a: Cells, b: Cells) {
+  page = folded([a, b])
+  lines = page.inside(page.with_class("row")[0]).named("title")[0].text.lines()
+  for at, cells in [a, b] {
+    id = Phrase { ..Phrase.of(cells.id), written: cells.row(at).id }
+    expect shown(lines[at])
+      == "{Phrase.of(cells.sender).alone()} ({id.alone()}): {Phrase.of(cells.text).alone()}"
+  }
+}
+
+test "a row's channels and then its tickets go from left to right, each as it looks alone" (
+  a: Cells,
+  b: Cells,
+) {
+  page = folded([a, b])
+  var waiting = distinct(a.channel, b.channel) + distinct(a.ticket, b.ticket)
+  for line in page.inside(page.with_class("row")[0]).with_class("quiet")[1..] {
+    rest = waiting.split_off(line.text.count(" · ") + 1)
+    names = replace(edit waiting, rest)
+    expect shown(line.text) == names.map(name => name.shortened().alone()).join(" · ")
+    for tooltip in page.inside(line).named("title") {
+      expect shown(tooltip.text) == names.map(name => name.alone()).join(" · ")
+    }
+  }
+
+  expect waiting.is_empty()
+}
+
+fn Phrase.shortened(self) -> Phrase {
+  kept = unicode.first_graphemes(@written, 40)
+  if kept == @written { self } else { Phrase { ..self, written: "{kept}…" } }
 }
