@@ -1,7 +1,7 @@
 # Notes
 
 ## Open questions about the spec
-None.
+1. Should two names that have Arabic digits and no letters, such as the tickets ١٢ and ٣٤, keep their order in a row? A picture with no right-to-left letters or direction marks is meant to be left alone, but a browser would swap those two, against rule 16. For now that rule wins, and they go from left to right.
 
 ## Rules that must always hold
 1. Messages are shown in time order.
@@ -19,6 +19,7 @@ None.
 13. `--fold-before` never changes a message's number, or the lines that `--open` prints.
 14. Two replies with different ids in one ticket, and no parent in common, are never counted as one message, whether or not their parents are in the export.
 15. A channel's name that isn't blank, copied from its cell to `--chat`, always names that channel.
+16. No text in the picture changes the order in which another is shown.
 
 ## Other rules
 - Whitespace in a cell or a `--chat` name doesn't matter: each run of it is one space. Column names and roles may be in any case, but ids, senders and texts are compared exactly.
@@ -41,5 +42,6 @@ None.
 - A ticket's name is shown in full beside its lane, up to 40 letters or more. Pointing at a longer one shows the rest.
 - The list under the diagram shows an unanswered message in full, and cuts any other to one line.
 - Each row of the list, a fold's too, names all of its channels and then all of its tickets, in the order first seen among its own messages, and on as many lines as they need. A name is cut after 40 letters, counted as a reader sees them, and pointing at it shows the rest. It's never split over lines, so the list gets wider if one name needs that. No text overlaps other text or leaves the page.
+- A right-to-left line lies against its column's left edge, as any other does. If it's cut, its ellipsis is on the left. A text's own direction marks work within it, but don't count as its first letter, and end with the line that they're on.
 - `--open` leaves a blank ticket out of its list of tickets, and doesn't escape a `;` in a ticket's name. With nothing open, `--out` saves an empty file.
 - `--out` never overwrites the export, or a file with the very same bytes, so one that comes by standard input is safe too, unless a pipe changed it on the way. A refused export leaves the old picture or list alone.

@@ -75,6 +75,8 @@ Newer messages are routine or not as usual, but never share a fold with old ones
 ## Right-to-left text
 In the picture, **a text runs in the direction of its first letter**, on every line that it's wrapped to, and in tooltips too. So a message that begins in Arabic or Hebrew reads from the right, even if it has Latin words, and one that begins with "iPhone" reads from the left. Digits and punctuation aren't letters, and a text with no letter reads from the left.
 
+Each sender, id, channel and ticket is a text of its own, and looks as it would alone, whatever stands beside it. Lists of them go from left to right.
+
 ## What's still open
 `--open` prints plain text in place of the picture, with or without `--chat`, and `--out` saves it. Each red message has a line, in the picture's order, with five fields between tabs: its number in the picture, its first row's id, its time in UTC, its tickets with `;` between them, and its whole text.
 
@@ -116,9 +118,11 @@ The proofs go from the rows and options that were read to the kind and position 
 ## What's only tested
 - **Writing the SVG.** The tests generate conversations, read their pictures back, and compare them with what happened: the place and kind of each mark, band and arc, the times, the tickets, the list and the summary's counts. They also check the colors in the style sheet, and that all of it is on the page. No test opens a browser. The widths of text are estimates, which are checked against Chromium's for common Latin, Greek and Cyrillic, and for the widest other letters of Liberation Sans and DejaVu Sans. Those have no Indic, Thai or East Asian letters, so such text, or a wider font, could still overlap.
 - That each row of the list names all of its channels and tickets, in full up to 40 letters, and that none of its text overlaps.
+- The direction of each text, and that none reorders another. The tests use a small model of Unicode's ordering rules, which was compared with Chromium by hand.
 - Which texts have a question mark or only a sign-off's words, the look of a guessed arc, its legend, and the remarks.
 - The lines of `--open`, which are compared with the red marks in generated pictures.
 - That `--fold-before` changes no number in the picture, and no line of `--open`.
+- That a name that's copied from its cell to `--chat` names that channel.
 - Reading the CSV and the options, the warnings, the exit codes, and that `--out` doesn't overwrite the export.
 - The order of messages at one instant, which old or routine messages are folded, and which side an arc takes when it can't cross another.
 

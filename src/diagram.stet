@@ -3,6 +3,7 @@
 import markup
 import time
 import ./conversation { Conversation }
+import ./direction { isolate }
 import ./layout { Layout }
 import ./marks { caption }
 import ./messages { tickets_of }
@@ -106,7 +107,7 @@ fn dots_by_ticket(conversation: Conversation, stops: [PlacedStop]) -> Map<Text, 
 }
 
 fn lane_name(ticket: Str) -> Text {
-  name = "Ticket {ticket}"
+  name = "Ticket {isolate(ticket)}"
   if typeset.is_long_name(ticket) { typeset.fit(name, widest_lane_name) } else { name }
 }
 
@@ -121,7 +122,7 @@ fn draw_lanes(lanes: Map<Text, List<Int>>, left: Int, top: Int) -> List<Html> {
   for ticket, xs in lanes {
     dots = xs.map(x => draw_dot(x, y))
     drawn.push("""
-      <text class='small quiet' x='{left}' y='{y + 4}'><title>{ticket}</title>{lane_name(ticket)}</text>
+      <text class='small quiet' x='{left}' y='{y + 4}'><title>{isolate(ticket)}</title>{lane_name(ticket)}</text>
       <path class='lane' d='M{xs[0]} {y}H{xs[xs.size - 1]}'/>{dots}
 
       """)

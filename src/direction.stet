@@ -3,9 +3,9 @@
 // a tooltip can't have any.
 import unicode
 
-const left_to_right_isolate = "\u{2066}"
-const right_to_left_isolate = "\u{2067}"
-const end_of_isolate = "\u{2069}"
+const left_to_right_isolate: Char = '\u{2066}'
+const right_to_left_isolate: Char = '\u{2067}'
+const end_of_isolate: Char = '\u{2069}'
 
 // A `plain` text has nothing that a browser would reorder, so it's left as it is.
 pub type Direction = plain | left_to_right | right_to_left
@@ -42,5 +42,25 @@ pub fn Direction.isolate(self, part: Str) -> Text {
     :right_to_left => right_to_left_isolate
   }
 
-  "{start}{part}{end_of_isolate}"
+  "{start}{balance(part)}{end_of_isolate}"
+}
+
+// Pairs up a text's isolate marks, which could otherwise end the isolate around it too early or too
+// late. Other direction marks end with that isolate anyway.
+pub fn balance(text: Str) -> Text {
+  if text.is_ascii() { return text }
+  var balanced = "", depth = 0
+  for c in text.chars {
+    if c == end_of_isolate {
+      // A stray end becomes an empty isolate, which has just the same effect on its neighbors.
+      if depth == 0 { balanced.push_char(left_to_right_isolate) } else { depth -= 1 }
+    } else if is_isolate_mark(c) {
+      depth += 1
+    }
+
+    balanced.push_char(c)
+  }
+
+  for _ in 0..depth { balanced.push_char(end_of_isolate) }
+  balanced
 }

@@ -5,6 +5,7 @@ import ./export { Row }
 import ./layout { Layout }
 import ./picture
 import ./samples { at_minute, row }
+import ./typeset
 import ./viewer { Page }
 
 // Messages before minute 0 are folded.
@@ -169,6 +170,14 @@ test "no sender or ticket reorders its neighbors in the title, a fold's row or a
   }
 }
 
+test "a sender runs as its first letter does in its own row too" (cells: Cells) {
+  var message = cells.row(0)
+  message.content.role = each(:customer, :agent)
+  page = page_of([message])
+  sender = page.inside(page.with_class("row")[0]).named("text")[2]
+  expect_list(sender.text, "", [Phrase.of(cells.sender)])
+}
+
 test "a row's tooltip shows each sender, id and text as it looks alone" (a: Cells, b: Cells) {
   page = folded([a, b])
   lines = page.inside(page.with_class("row")[0]).named("title")[0].text.lines()
@@ -200,4 +209,17 @@ test "a row's channels and then its tickets go from left to right, each as it lo
 fn Phrase.shortened(self) -> Phrase {
   kept = unicode.first_graphemes(@written, 40)
   if kept == @written { self } else { Phrase { ..self, written: "{kept}…" } }
+}
+
+test "a picture with nothing that runs from the right has no direction marks" {
+  cell = each("Jo", "Zoë (4711-2)", "Жанна", "票", "\u{1f600}").repeat(each(1, 200))
+  var question = row(cell, 1, :customer, ticket: cell)
+  (question.content.sender, question.content.text, question.channel) = (cell, cell, cell)
+  for element in page_of([question]).elements { expect element.text == without_marks(element.text) }
+}
+
+test "isolating a text doesn't change where it's cut, and the ellipsis is at its own end" {
+  text = "\u{5d0}".repeat(10)
+  room = each(30..120)
+  expect shown(typeset.fit(isolate(text), room)) == backward(typeset.fit(text, room))
 }

@@ -2,6 +2,7 @@
 import markup
 import ./conversation { Conversation }
 import ./diagram { Block }
+import ./direction { isolate }
 import ./layout { Layout }
 import ./marks { Mark }
 import ./transcript
@@ -63,7 +64,7 @@ fn draw_header(conversation: Conversation, layout: Layout) -> Block {
   title = if customers.is_empty() {
     "Conversation"
   } else {
-    "Conversation with {Set.of(customers).keys().join(", ")}"
+    "Conversation with {Set.of(customers).map(name => isolate(name)).join(", ")}"
   }
 
   // The title's letters are nearly twice as wide as those that typeset measures.

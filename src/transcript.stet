@@ -5,7 +5,7 @@ import ./diagram { Block }
 import ./direction { Direction, isolate }
 import ./folds { Stop }
 import ./marks { Mark, caption }
-import ./messages { channels_of, tickets_of }
+import ./messages { Message, channels_of, tickets_of }
 import ./typeset { fit, shorten_name, wrap }
 import ./wording
 
@@ -78,7 +78,7 @@ fn message_entry(conversation: Conversation, at: Size, instead: Set<Text>, guess
     }
 
     return Entry {
-      sender: content.sender,
+      sender: isolate(content.sender),
       lines: [flow.isolate(fit(content.text, text_room))],
       remarks,
     }
@@ -91,7 +91,7 @@ fn message_entry(conversation: Conversation, at: Size, instead: Set<Text>, guess
   }
 
   Entry {
-    sender: content.sender,
+    sender: isolate(content.sender),
     lines: wrap(content.text, text_room).map(line => flow.isolate(line)),
     remarks: wrap(remark, text_room),
   }
@@ -102,7 +102,9 @@ fn fold_entry(conversation: Conversation, stop: Stop) -> Entry {
   last = held[held.size - 1].content.time.second
   what = if stop.is_old { "earlier history" } else { "routine back-and-forth" }
   Entry {
-    sender: Set.of(held.map(message => message.content.sender)).keys().join(", "),
+    sender: Set.of(held.map(message => message.content.sender))
+      .map(name => isolate(name))
+      .join(", "),
     lines: [],
     remarks: [
       "Messages {stop.start + 1} to {stop.end}: {what} until {wording.day(last)}, {wording.clock(last)}.",
@@ -143,11 +145,8 @@ fn draw_row(
 
   mark = Mark.of(conversation, stop)
   sent = conversation.messages[stop.start].content.time.second
-  tooltip = conversation.messages[stop.start..stop.end]
-    .map(
-      message => "{message.content.sender} ({message.copies[0].id}): {isolate(message.content.text)}"
-    )
-    .join("\n")
+  tooltip =
+    conversation.messages[stop.start..stop.end].map(message => tooltip_line(message)).join("\n")
   var place = List<Html>(), texts = List<Html>()
   for line in wrap_names(names, place_room + extra) { place.push(draw_names(place.size, line)) }
   for line in entry.lines {
@@ -170,6 +169,11 @@ fn draw_row(
   Block { svg, width: width + extra, height }
 }
 
+fn tooltip_line(message: Message) -> Text {
+  content = message.content
+  "{isolate(content.sender)} ({isolate(message.copies[0].id)}): {isolate(content.text)}"
+}
+
 // Puts as many names on each line as fit.
 fn wrap_names(names: [Text], room: Int) -> List<List<Text>> {
   var lines = List<List<Text>>(), used = 0
@@ -189,8 +193,8 @@ fn wrap_names(names: [Text], room: Int) -> List<List<Text>> {
 
 // A line's own tooltip hides the row's, so it has one only if a name was cut.
 fn draw_names(number: Int, names: [Text]) -> Html {
-  full = names.join(name_separator)
-  shown = names.map(name => shorten_name(name)).join(name_separator)
+  full = names.map(name => isolate(name)).join(name_separator)
+  shown = names.map(name => Direction.of(name).isolate(shorten_name(name))).join(name_separator)
   tooltip: Html = if shown == full { "" } else { "<title>{full}</title>" }
   "<text class='quiet' x='{place_x}' y='{baseline(number)}'>{tooltip}{shown}</text>\n"
 }

@@ -2,9 +2,11 @@
 // 13px Helvetica, which err on the wide side. Counting letters would cut off a complaint in
 // capitals.
 import unicode
+import ./direction
 
 fn letter_width(letter: Str) -> Int {
   (first, _) = letter.bytes.decode_char(0) else panic("a grapheme isn't empty")
+  if direction.is_isolate_mark(first) { return 0 }
   if not letter.is_ascii() and unicode.display_width(letter) > 1 { return 17 }
   match first {
     ' ' | 'i' | 'j' | 'l' | 'f' | 't' | 'I' | '.' | ',' | ':' | '!' | '\'' | '·' => 4
@@ -38,7 +40,7 @@ pub fn width(text: Str) -> Int {
   total
 }
 
-// Ends with an ellipsis if anything was cut.
+// Ends with an ellipsis if anything was cut, and then closes any isolate that the cut left open.
 pub fn fit(text: Str, room: Int) -> Text {
   if width(text) <= room { return text }
   var kept = "", used = width("…")
@@ -48,7 +50,7 @@ pub fn fit(text: Str, room: Int) -> Text {
     kept.add(letter)
   }
 
-  "{kept}…"
+  direction.balance("{kept}…")
 }
 
 const longest_name = 40
