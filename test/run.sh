@@ -47,3 +47,13 @@ expect_text err 'no such file or folder'
 
 expect_exit 0 "$PROGRAM" --help
 expect_text out usage
+
+# A real command line escapes U+10FE80, though a simulated one doesn't.
+channel=$(printf 'chat\364\217\272\200')
+cat > chat.csv <<END
+id,time,sender,role,reply_to,ticket,channel,text
+m1,2027-01-04T09:00:00Z,Ann,customer,,7,$channel,Where is my order?
+m2,2027-01-04T09:05:00Z,Bo,agent,,7,$channel,At the depot.
+END
+expect_exit 0 "$PROGRAM" chat.csv --chat "$channel" --open
+expect_text err '2 messages, 0 unanswered'
