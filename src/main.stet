@@ -49,6 +49,12 @@ fn read_fold_before(written: Text?) -> Instant? {
   }
 }
 
+// A few private-use characters are escaped in an argument, but not in a cell. A name that isn't
+// UTF-8 is left as it is.
+fn read_channel(name: Str) -> Text {
+  export.tidy_spaces(system.raw_name_bytes(name).utf8() else name)
+}
+
 fn read_export(file: cli.File?) -> Text {
   bytes = io.reader_or_stdin(file?.path()).read_all() catch e {
     fail Failure { cause: :read_failed, message: "{e}" }
@@ -82,7 +88,7 @@ fn run(options: Options) {
   fold_before = read_fold_before(options.fold_before)
   text = read_export(options.file)
   parsed = export.parse(text) catch e { fail refusal(e) }
-  chat_channels = options.chat.map(name => export.tidy_spaces(Text(name)))
+  chat_channels = options.chat.map(name => read_channel(Text(name)))
   conversation = Conversation.of(parsed.rows, chat_channels) catch e { fail refusal(e) }
 
   would_overwrite = would_overwrite_export(options, text) catch e {
