@@ -128,4 +128,4 @@ The proofs go from the rows and options that were read to the kind and position 
 
 When crossings can't be avoided, arcs change sides until no single move helps. That's tested too, and doesn't always leave the fewest possible.
 
-100,000 messages take about a second if replies come soon, whether they're stated or guessed. The time grows with the square of the number of arcs that overlap, so they take 30 seconds if all reply to the first or one agent's message answers them all, and 45 if each replies to a random earlier one. 400 messages that each reply to every earlier one take 20 seconds. `--open` counts the crossings too, for its summary, so it's as slow on those.
+100,000 messages take about a second if replies come soon, whether they're stated or guessed. The time grows with the square of the number of arcs that overlap, so they take 30 seconds if all reply to the first or one agent's message answers them all, and 45 if each replies to a random earlier one. 400 messages that each reply to every earlier one take 20 seconds. `--open` counts the crossings too, for its summary, so it's as slow on those. The time also grows with the square of the number of replies that have the same words at one instant, and 20,000 take 2 seconds.

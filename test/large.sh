@@ -66,3 +66,9 @@ write_chat '"note"' i
 expect_summary '100,000 messages, 0 unanswered, 0 duplicates removed, 100,000 folded, 0 crossings' \
   --fold-before 2027-02-01T00:00:00Z
 [ "$(grep -c "class='dot'" out.svg)" -eq 100000 ]
+
+# Every text runs from the right.
+write_chat 'i % 2 ? "agent" : "customer"' 1
+sed 's/,text /,طلبت iPhone /' in.csv > mixed.csv
+mv mixed.csv in.csv
+expect_summary '100,000 messages, 50,000 unanswered, 0 duplicates removed, 0 folded, 0 crossings'
