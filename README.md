@@ -91,7 +91,7 @@ The proofs go from the rows and options that were read to the kind and position 
 
 **Messages**
 - Every row is in exactly one message, along with all of its copies and nothing else.
-- Two replies with different ids in one ticket, and no parent in common, are never one message, whether or not their parents are in the export. A row that names only itself, or a row with its own time, sender, role and text, isn't a reply.
+- Two replies with different ids in one ticket, and no parent in common, are never one message, whether or not their parents are in the export. A reply's parents are those of all the rows with its id, apart from any that has the reply's own time, sender, role and text.
 - An export whose rows can all be read is refused exactly when one id names two different messages. No refused export changes a file.
 - Every message has one place on the line, and none is to the left of one that's dated earlier.
 - A customer's message is red, and stands in a "no answer" band, exactly when it has no answer, stated or guessed, and isn't a sign-off. A note never counts as an answer.
