@@ -125,65 +125,64 @@ pub proof fn hides_nothing_newer(
   claim plain.is_fold()
 
   none_old = find_old(conversation, none)
-  is_routine = find_foldable(conversation, should_fold, none_old)
+  is_foldable = find_foldable(conversation, should_fold, none_old)
   prove not fold.is_old
-  prove every held in fold.start..fold.end { is_routine[held] and not none_old[held] }
-  prove starts_a_run(min(at, fold.end - 3), is_routine, none_old)
+  prove every held in fold.start..fold.end { is_foldable[held] and not none_old[held] }
+  prove starts_a_run(min(at, fold.end - 3), is_foldable, none_old)
 }
 
 fn find_old(conversation: Conversation, fold_before: Instant?) -> List<Bool> {
   conversation.messages.map(message => fold_before is some(time) and message.content.time < time)
 }
 
+// A foldable message is folded if it's in a long enough run of them.
 fn find_foldable(conversation: Conversation, should_fold: Bool, is_old: [Bool]) -> List<Bool> {
   (is_settled, is_routine) = (find_settled(conversation), find_routine(conversation))
-  List.filled_by(is_old.size, at => if is_old[at] {
-    is_settled[at]
-  } else {
-    should_fold and is_routine[at]
+  List.filled_by(is_old.size, at => {
+    is_settled[at] and (is_old[at] or (should_fold and is_routine[at]))
   })
 }
 
-// Says that the three messages from `at` on are routine, and all old or all newer.
-spec fn starts_a_run(at: Int, is_routine: [Bool], is_old: [Bool]) -> Bool {
+// Says that the three messages from `at` on are foldable, and all old or all newer.
+spec fn starts_a_run(at: Int, is_foldable: [Bool], is_old: [Bool]) -> Bool {
   0 <= at
-    and at + 2 < is_routine.size
-    and is_old.size == is_routine.size
-    and is_routine[at]
-    and is_routine[at + 1]
-    and is_routine[at + 2]
+    and at + 2 < is_foldable.size
+    and is_old.size == is_foldable.size
+    and is_foldable[at]
+    and is_foldable[at + 1]
+    and is_foldable[at + 2]
     and is_old[at] == is_old[at + 1]
     and is_old[at] == is_old[at + 2]
 }
 
 // Says that the stop is a run of three or more such messages, or one message that's in no run.
-spec fn Stop.fits_runs(self, is_routine: [Bool], is_old: [Bool]) -> Bool {
+spec fn Stop.fits_runs(self, is_foldable: [Bool], is_old: [Bool]) -> Bool {
   (every at in @start..@end { is_old.get(at) == @is_old })
     and if @end > @start + 1 {
-      @end >= @start + 3 and every at in @start..@end { is_routine.get(at) == true }
+      @end >= @start + 3 and every at in @start..@end { is_foldable.get(at) == true }
     } else {
-      not starts_a_run(@start - 2, is_routine, is_old)
-        and not starts_a_run(@start - 1, is_routine, is_old)
-        and not starts_a_run(@start, is_routine, is_old)
+      not starts_a_run(@start - 2, is_foldable, is_old)
+        and not starts_a_run(@start - 1, is_foldable, is_old)
+        and not starts_a_run(@start, is_foldable, is_old)
     }
 }
 
-fn fold_runs(is_routine: [Bool], is_old: [Bool]) -> List<Stop> {
-  proved require is_old.size == is_routine.size
-  claim covers(result, is_routine.size)
-  claim every stop in result { stop.fits_runs(is_routine, is_old) }
+fn fold_runs(is_foldable: [Bool], is_old: [Bool]) -> List<Stop> {
+  proved require is_old.size == is_foldable.size
+  claim covers(result, is_foldable.size)
+  claim every stop in result { stop.fits_runs(is_foldable, is_old) }
 
   var stops = List<Stop>(), start = 0
-  while start < is_routine.size {
+  while start < is_foldable.size {
     // The stops so far hold just the messages before start.
-    invariant covers(stops, start) and 0 <= start <= is_routine.size
+    invariant covers(stops, start) and 0 <= start <= is_foldable.size
 
     // No run has been cut in two.
-    invariant not starts_a_run(start - 2, is_routine, is_old)
-      and not starts_a_run(start - 1, is_routine, is_old)
+    invariant not starts_a_run(start - 2, is_foldable, is_old)
+      and not starts_a_run(start - 1, is_foldable, is_old)
 
     var end = start
-    while end < is_routine.size and is_routine[end] and is_old[end] == is_old[start] { end += 1 }
+    while end < is_foldable.size and is_foldable[end] and is_old[end] == is_old[start] { end += 1 }
 
     if end - start < smallest_fold { end = start + 1 }
     stops.push(Stop { start, end, is_old: is_old[start] })
@@ -193,8 +192,8 @@ fn fold_runs(is_routine: [Bool], is_old: [Bool]) -> List<Stop> {
   stops
 }
 
-// An old message is routine if it's settled, which is all but those that no fold may hold: an
-// unanswered message, a sign-off, and a slow answer with its question.
+// A fold may hold only settled messages, however old they are. That's all but an unanswered
+// message, a sign-off, and a slow answer with its question.
 fn find_settled(conversation: Conversation) -> List<Bool> {
   claim result.size == conversation.messages.size
   claim every at, is_settled in result {
@@ -228,35 +227,29 @@ fn find_settled(conversation: Conversation) -> List<Bool> {
   is_settled
 }
 
-// A newer message is routine if it has replies or is one, and all of those links are routine. The
-// first and last messages stay in sight, and so does each move to another ticket or channel. So
-// does a sign-off, though it doesn't stand out, which would keep its neighbors in sight too.
+// Only the customer's wait matters, since a customer may take days to write back.
+fn is_slow_answer(conversation: Conversation, link: Link) -> Bool {
+  question = conversation.messages[link.parent].content
+  reply = conversation.messages[link.reply].content
+  question.role == :customer
+    and reply.role == :agent
+    and reply.time.is_later_by_more_than(longest_wait, question.time)
+}
+
+// A message is routine if it has replies or is one, and all of those links are routine. But a note
+// isn't, nor the first or last message, nor a move to another ticket or channel.
 fn find_routine(conversation: Conversation) -> List<Bool> {
   claim result.size == conversation.messages.size
-  claim every at, is_routine in result { not (is_routine and conversation.is_unanswered[at]) }
-  claim every at, is_routine in result { not (is_routine and conversation.is_sign_off[at]) }
   claim every at, is_routine in result {
     if is_routine {
       0 < at < result.size - 1 and conversation.messages[at].content.role != :note
     }
   }
 
-  claim every r, reply in conversation.messages {
-    every q, question in conversation.messages {
-      if answers_slowly(reply, question) { not result[r] and not result[q] }
-    }
-  }
-
   messages = conversation.messages
   var is_linked = List.filled(messages.size, false)
   var has_odd_link = List.filled(messages.size, false)
-  for done, link in conversation.links {
-    invariant every seen in conversation.links[..done] {
-      if answers_slowly(messages[seen.reply], messages[seen.parent]) {
-        has_odd_link[seen.parent] and has_odd_link[seen.reply]
-      }
-    }
-
+  for link in conversation.links {
     (is_linked[link.parent], is_linked[link.reply]) = (true, true)
     if not is_routine_link(conversation, link) {
       (has_odd_link[link.parent], has_odd_link[link.reply]) = (true, true)
@@ -267,17 +260,14 @@ fn find_routine(conversation: Conversation) -> List<Bool> {
     0 < at < messages.size - 1
       and is_linked[at]
       and not has_odd_link[at]
-      and not stands_out(conversation, at)
-      and not conversation.is_sign_off[at]
+      and messages[at].content.role != :note
       and is_same_place(messages[at - 1], messages[at])
   })
 }
 
-// A routine reply is prompt, isn't a slow answer, and neither touches nor skips a message that
-// stands out.
+// A routine reply is prompt, and neither touches nor skips a message that stands out.
 fn is_routine_link(conversation: Conversation, link: Link) -> Bool {
   if not (0 < link.reply - link.parent <= prompt_reach) { return false }
-  if is_slow_answer(conversation, link) { return false }
   for at in link.parent..=link.reply {
     if stands_out(conversation, at) { return false }
   }
@@ -285,15 +275,7 @@ fn is_routine_link(conversation: Conversation, link: Link) -> Bool {
   true
 }
 
-// Only the customer's wait matters, since a customer may take days to write back.
-fn is_slow_answer(conversation: Conversation, link: Link) -> Bool {
-  question = conversation.messages[link.parent].content
-  reply = conversation.messages[link.reply].content
-  question.role == :customer
-    and reply.role == :agent
-    and reply.time.is_later_by_more_than(longest_wait, question.time)
-}
-
+// These keep their neighbors in sight too, which a sign-off or a slow answer doesn't.
 fn stands_out(conversation: Conversation, at: Size) -> Bool {
   conversation.is_unanswered[at] or conversation.messages[at].content.role == :note
 }
