@@ -76,7 +76,7 @@ test "what the legend says of each stop's mark is true" (sample: Sample) {
       if story.is_unanswered(number) {
         expect stop.label == "Never answered" and stop.numbers.size == 1
       } else if stop.numbers.size > 1 {
-        expect stop.label == "Folded routine" and (sample.should_fold or story.is_old(number))
+        expect stop.label == "Folded routine" and (sample.should_fold_newer or story.is_old(number))
       } else {
         expect stop.label == label_of(story.sent[number].content.role)
       }

@@ -83,10 +83,10 @@ pub spec fn marks_old(stops: [Stop], messages: [Message], fold_before: Instant?)
   }
 }
 
-// Messages dated before `fold_before` are old. `should_fold` is only about the newer ones.
+// Messages dated before `fold_before` are old, and the rest are newer.
 pub fn find_stops(
   conversation: Conversation,
-  should_fold: Bool,
+  should_fold_newer: Bool,
   fold_before: Instant? = none,
 ) -> List<Stop> {
   claim covers(result, conversation.messages.size)
@@ -99,33 +99,34 @@ pub fn find_stops(
   claim every stop in result {
     if stop.end > stop.start + 1 {
       stop.end >= stop.start + 3
-        and (stop.is_old or (should_fold and hides_no_note_or_end(stop, conversation.messages)))
+        and (stop.is_old
+          or (should_fold_newer and hides_no_note_or_end(stop, conversation.messages)))
         and hides_no_slow_answer(stop, conversation.messages)
     }
   }
 
   is_old = find_old(conversation, fold_before)
-  fold_runs(find_foldable(conversation, should_fold, is_old), is_old)
+  fold_runs(find_foldable(conversation, should_fold_newer, is_old), is_old)
 }
 
 // Folding the earlier history hides no newer message that would be in sight without it.
 pub proof fn hides_nothing_newer(
   conversation: Conversation,
-  should_fold: Bool,
+  should_fold_newer: Bool,
   time: Instant,
   at: Size,
   fold: Stop,
   plain: Stop,
 ) {
   require at < conversation.messages.size and conversation.messages[at].content.time >= time
-  require find_stops(conversation, should_fold, time).has(fold)
+  require find_stops(conversation, should_fold_newer, time).has(fold)
     and fold.holds(at)
     and fold.is_fold()
-  require find_stops(conversation, should_fold, none).has(plain) and plain.holds(at)
+  require find_stops(conversation, should_fold_newer, none).has(plain) and plain.holds(at)
   claim plain.is_fold()
 
   none_old = find_old(conversation, none)
-  is_foldable = find_foldable(conversation, should_fold, none_old)
+  is_foldable = find_foldable(conversation, should_fold_newer, none_old)
   prove not fold.is_old
   prove every held in fold.start..fold.end { is_foldable[held] and not none_old[held] }
   prove starts_a_run(min(at, fold.end - 3), is_foldable, none_old)
@@ -136,10 +137,14 @@ fn find_old(conversation: Conversation, fold_before: Instant?) -> List<Bool> {
 }
 
 // A foldable message is folded if it's in a long enough run of them.
-fn find_foldable(conversation: Conversation, should_fold: Bool, is_old: [Bool]) -> List<Bool> {
+fn find_foldable(
+  conversation: Conversation,
+  should_fold_newer: Bool,
+  is_old: [Bool],
+) -> List<Bool> {
   (is_settled, is_routine) = (find_settled(conversation), find_routine(conversation))
   List.filled_by(is_old.size, at => {
-    is_settled[at] and (is_old[at] or (should_fold and is_routine[at]))
+    is_settled[at] and (is_old[at] or (should_fold_newer and is_routine[at]))
   })
 }
 

@@ -4,14 +4,14 @@ import ./reading { Live, Reading, Sample }
 import ./samples { at_minute, chat_row, rally, row }
 import ./stories { Scene, Story }
 
-fn sizes(rows: [Row], should_fold: Bool = true) -> List<Int> {
-  find_stops(Conversation.of(rows), should_fold).map(stop => stop.size())
+fn sizes(rows: [Row], should_fold_newer: Bool = true) -> List<Int> {
+  find_stops(Conversation.of(rows), should_fold_newer).map(stop => stop.size())
 }
 
 test "back-and-forth is folded between its first and last messages" {
   expect sizes(rally(8)) == [1, 6, 1]
   expect sizes(rally(4)) == [1, 1, 1, 1]
-  expect sizes(rally(6), should_fold: false) == [1, 1, 1, 1, 1, 1]
+  expect sizes(rally(6), should_fold_newer: false) == [1, 1, 1, 1, 1, 1]
   expect sizes([]).is_empty()
 }
 
@@ -137,8 +137,8 @@ test "a sign-off stays in sight, but not what it replies to, or a reply that ski
     == [1, 4, 1, 4, 1]
 }
 
-fn sizes_before(minute: Int, rows: [Row], should_fold: Bool = true) -> List<Int> {
-  find_stops(Conversation.of(rows, ["chat"]), should_fold, at_minute(minute))
+fn sizes_before(minute: Int, rows: [Row], should_fold_newer: Bool = true) -> List<Int> {
+  find_stops(Conversation.of(rows, ["chat"]), should_fold_newer, at_minute(minute))
     .map(stop => stop.size())
 }
 
@@ -154,8 +154,8 @@ test "old messages fold, whatever their roles, places and links, even the first 
   expect sizes_before(5, []).is_empty()
 }
 
-fn sizes_of_ten_before(minute: Int, should_fold: Bool) -> List<Int> {
-  sizes_before(minute, rally(10), should_fold)
+fn sizes_of_ten_before(minute: Int, should_fold_newer: Bool) -> List<Int> {
+  sizes_before(minute, rally(10), should_fold_newer)
 }
 
 // A message at the very time is newer, and each side of it needs three of its own to fold.
@@ -235,7 +235,7 @@ test "the folds are the runs of three or more routine messages" (
   seed: u64,
   live: Live,
 ) {
-  expect_routine_runs(Sample { scenes, seed, should_fold: true, live })
+  expect_routine_runs(Sample { scenes, seed, should_fold_newer: true, live })
 }
 
 test "with --fold-before, old and newer messages make separate runs" (sample: Sample, cut: u8) {
@@ -247,7 +247,7 @@ fn expect_routine_runs(sample: Sample) {
   order = stops.flat_map(stop => stop.numbers)
   verdicts = List.filled_by(order.size, at => {
     is_old = story.is_old(order[at])
-    ((is_old or sample.should_fold) and may_be_folded(story, order, at), is_old)
+    ((is_old or sample.should_fold_newer) and may_be_folded(story, order, at), is_old)
   })
 
   var expected = List<Int>()

@@ -83,14 +83,14 @@ pub spec fn Layout.is_for(self, conversation: Conversation) -> Bool {
 
 pub fn Layout.of(
   conversation: Conversation,
-  should_fold: Bool,
+  should_fold_newer: Bool,
   fold_before: Instant? = none,
 ) -> Layout {
   claim result.is_for(conversation)
   claim marks_old(result.stops, conversation.messages, fold_before)
-  claim result.stops == find_stops(conversation, should_fold, fold_before)
+  claim result.stops == find_stops(conversation, should_fold_newer, fold_before)
 
-  stops = find_stops(conversation, should_fold, fold_before)
+  stops = find_stops(conversation, should_fold_newer, fold_before)
   arcs = find_arcs(conversation, stops)
   spans = arcs.keys().sorted_by(span => span.order())
   links = spans.map(span => arcs[span])

@@ -50,10 +50,10 @@ test "replies that form a loop share an arc" {
 
 test "the arcs are the replies that don't lie within one fold" (
   scenes: List<Scene>,
-  should_fold: Bool,
+  should_fold_newer: Bool,
 ) {
   conversation = Conversation.of(Story.of(scenes).rows)
-  layout = Layout.of(conversation, should_fold)
+  layout = Layout.of(conversation, should_fold_newer)
   var expected = Set<Span>()
   for link in conversation.links {
     from = layout.stops.count(stop => stop.end <= link.parent)

@@ -151,7 +151,7 @@ test "a story's export gives its picture, and a warning for each bad reply" (sam
   seen = sample.read()
   with_tool(() => {
     chats = sample.live.channels().map(name => "--chat {name}").join(" ")
-    var options = if sample.should_fold { copy chats } else { "{chats} --no-fold" }
+    var options = if sample.should_fold_newer { copy chats } else { "{chats} --no-fold" }
     if seen.story.fold_before is some(cutoff) { options.add(" --fold-before {cutoff.second}") }
     printed = run_command(options, input: seen.story.export())
     expect printed.exit_code == 0 and Page.of(printed.stdout) == seen.page

@@ -13,7 +13,7 @@ pub const mark_reach = 21
 pub data Sample {
   scenes: List<Scene>,
   seed: u64,
-  should_fold: Bool,
+  should_fold_newer: Bool,
   live: Live = :no_channel,
   cut: u8? = none,
 }
@@ -40,8 +40,9 @@ pub fn Sample.read(self) -> Reading {
   var story = Story.of(@scenes, @seed)
   if @cut is some(pick) { story.fold_before = story.pick_time(pick) }
   conversation = Conversation.of(story.rows, @live.channels())
-  page =
-    Page.of(picture.draw(conversation, Layout.of(conversation, @should_fold, story.fold_before)))
+  page = Page.of(
+    picture.draw(conversation, Layout.of(conversation, @should_fold_newer, story.fold_before))
+  )
   legend = read_legend(page)
   groups = page.with_class("stop").sorted_by(group => group.x())
   rows = page.with_class("row").sorted_by(row => row.y()).map(row => page.inside(row))
