@@ -16,16 +16,38 @@ fn with_tool(scene: fn()) {
   scenarios.run(main, autostart: false, files: [("in.csv", small_export)], scene)
 }
 
-const summary = "arcs: 3 messages, 1 unanswered, 0 duplicates removed, 0 folded, 0 crossings\n"
+// The last line that a run prints to standard error. It doesn't put commas in large counts.
+fn summary(
+  messages: Int,
+  unanswered: Int,
+  duplicates: Int = 0,
+  folded: Int = 0,
+  crossings: Int = 0,
+) -> Text {
+  counts: List<Text> = [
+    count_of(messages, "message"),
+    "{unanswered} unanswered",
+    "{count_of(duplicates, "duplicate")} removed",
+    "{folded} folded",
+    count_of(crossings, "crossing"),
+  ]
+  "arcs: {counts.join(", ")}\n"
+}
+
+fn count_of(count: Int, noun: Str) -> Text {
+  if count == 1 { "1 {noun}" } else { "{count} {noun}s" }
+}
+
+const small_summary = summary(messages: 3, unanswered: 1)
 
 test "reads a file or standard input, and prints or saves the picture" with scenarios {
   with_tool(() => {
     printed = run_command("in.csv")
     expect printed.exit_code == 0
       and printed.stdout.starts_with("<svg")
-      and printed.stderr == summary
+      and printed.stderr == small_summary
     expect run_command("", input: small_export) == printed
-    expect run_command("in.csv -o out.svg") == CommandResult { stderr: summary }
+    expect run_command("in.csv -o out.svg") == CommandResult { stderr: small_summary }
     expect read_file("out.svg") == printed.stdout
     expect run_command("--help").stdout.contains("usage")
   })
@@ -36,9 +58,9 @@ const complaint: [u8] = embed "../examples/complaint.csv"
 test "the example is folded unless --no-fold is given" with scenarios {
   with_tool(() => {
     expect run_command("", input: complaint).stderr
-      == "arcs: 25 messages, 3 unanswered, 3 duplicates removed, 10 folded, 0 crossings\n"
+      == summary(messages: 25, unanswered: 3, duplicates: 3, folded: 10)
     expect run_command("--no-fold", input: complaint).stderr
-      == "arcs: 25 messages, 3 unanswered, 3 duplicates removed, 0 folded, 0 crossings\n"
+      == summary(messages: 25, unanswered: 3, duplicates: 3)
   })
 }
 
@@ -115,12 +137,10 @@ test "a reply to a missing or later message gets a warning, and answers nothing"
     """
   with_tool(() => {
     expect run_command("-o out.svg", input: input) == CommandResult {
-      stderr: """
-        arcs: warning: line 4: it replies to "gone", which isn't in the export
-        arcs: warning: line 5: it replies to "q", which has a later time
-        arcs: 4 messages, 1 unanswered, 0 duplicates removed, 0 folded, 0 crossings
-
-        """,
+      stderr: as_lines([
+        "arcs: warning: line 4: it replies to \"gone\", which isn't in the export",
+        "arcs: warning: line 5: it replies to \"q\", which has a later time",
+      ]) + summary(messages: 4, unanswered: 1),
     }
 
     expect not run_command("", input: input.replace("gone", "\u{1b}[2J")).stderr.contains("\u{1b}")
@@ -186,14 +206,14 @@ test "--open lists the red messages in place of the picture" with scenarios {
         "4\tx2\t2027-01-04 23:30\t4790;4711\tWill I be credited for the lost days?",
         "5\tm5\t2027-01-05 08:00\t\t",
       ]),
-      stderr: "arcs: 5 messages, 4 unanswered, 2 duplicates removed, 0 folded, 0 crossings\n",
+      stderr: summary(messages: 5, unanswered: 4, duplicates: 2),
     }
   })
 }
 
 test "--out saves the list, even an empty one" with scenarios {
   with_tool(() => {
-    expect run_command("in.csv --open -o open.txt") == CommandResult { stderr: summary }
+    expect run_command("in.csv --open -o open.txt") == CommandResult { stderr: small_summary }
     expect read_file("open.txt") == "3\tm3\t2027-01-04 09:10\t\tCan I change the address?\n"
     answered = "{small_export}\nm4,2027-01-04T09:15:00Z,Bo,agent,m3,Yes."
     expect run_command("--open -o open.txt", input: answered).exit_code == 0
@@ -237,7 +257,7 @@ test "in a chat, a burst is answered, but not a question that was passed over" w
         "5\tm5\t2027-01-04 09:04\t7\tCan he ring first？",
         "9\tm9\t2027-01-04 09:08\t7\tthe router is hot",
       ]),
-      stderr: "arcs: 11 messages, 3 unanswered, 0 duplicates removed, 3 folded, 0 crossings\n",
+      stderr: summary(messages: 11, unanswered: 3, folded: 3),
     }
   })
 }
@@ -261,7 +281,7 @@ test "a guess is an agent's message within 30 minutes" with scenarios {
         "5\tm5\t2027-01-04 09:31\t7\tWhere is my order?",
         "7\tm7\t2027-01-04 10:02\t7\tCan I cancel it?",
       ]),
-      stderr: "arcs: 9 messages, 2 unanswered, 0 duplicates removed, 0 folded, 0 crossings\n",
+      stderr: summary(messages: 9, unanswered: 2),
     }
   })
 }
@@ -287,7 +307,7 @@ test "a guess stays in its own channel and ticket" with scenarios {
         "3\tm3\t2027-01-04 09:02\t9\tCan you ring me?",
         "4\tm4\t2027-01-04 09:03\t7\tIs the shop open?",
       ]),
-      stderr: "arcs: 10 messages, 2 unanswered, 1 duplicate removed, 0 folded, 0 crossings\n",
+      stderr: summary(messages: 10, unanswered: 2, duplicates: 1),
     }
   })
 }
@@ -306,10 +326,8 @@ test "a --chat name that no row has gets one warning" with scenarios {
   with_tool(() => {
     expect run_command("{options} --open", input: input) == CommandResult {
       stdout: "1\tm1\t2027-01-04 09:00\t7\tWhere is my order?\n",
-      stderr: as_lines([
-        "arcs: warning: no row has the channel \"Livechat\"",
-        "arcs: 2 messages, 1 unanswered, 0 duplicates removed, 0 folded, 0 crossings",
-      ]),
+      stderr: as_lines(["arcs: warning: no row has the channel \"Livechat\""])
+        + summary(messages: 2, unanswered: 1),
     }
   })
 }
@@ -337,7 +355,7 @@ test "only closing words in a chat are a sign-off" with scenarios {
         "7\tm7\t2027-01-04 09:06\t7\t",
         "8\tm8\t2027-01-04 09:07\t7\tThanks!",
       ]),
-      stderr: "arcs: 9 messages, 6 unanswered, 0 duplicates removed, 0 folded, 0 crossings\n",
+      stderr: summary(messages: 9, unanswered: 6),
     }
   })
 }
@@ -356,9 +374,8 @@ test "a sign-off has the customer's mark and a remark, and no band" with scenari
     m9,7,chat,2027-01-04T10:03:00Z,Ida,agent,,Have a good day.
     """
   with_tool(() => {
-    expect run_command("--chat chat -o out.svg", input: input) == CommandResult {
-      stderr: "arcs: 9 messages, 0 unanswered, 0 duplicates removed, 6 folded, 0 crossings\n",
-    }
+    expect run_command("--chat chat -o out.svg", input: input)
+      == CommandResult { stderr: summary(messages: 9, unanswered: 0, folded: 6) }
 
     page = Page.of(read_file("out.svg") else panic("it was saved"))
     sign_off = page.with_class("row")[2]
@@ -396,7 +413,7 @@ test "of a complaint's chats and emails, only the forgotten questions are open" 
         "2\tb1\t2027-01-02 09:00\t882\tMy broadband has been down since Tuesday. When will an engineer come?",
         "5\ta4\t2027-01-02 13:30\t881\tWill I be credited for the lost days?",
       ]),
-      stderr: "arcs: 19 messages, 2 unanswered, 0 duplicates removed, 9 folded, 0 crossings\n",
+      stderr: summary(messages: 19, unanswered: 2, folded: 9),
     }
   })
 }
@@ -435,7 +452,7 @@ test "--fold-before folds three or more old messages, apart from the newer ones"
   with_tool(() => {
     expect run_command("--open --fold-before {options}", input: open_history) == CommandResult {
       stdout: "13\tm13\t2027-01-06 10:00\t7\tDo I send the old one back?\n",
-      stderr: "arcs: 13 messages, 1 unanswered, 0 duplicates removed, {folded} folded, 0 crossings\n",
+      stderr: summary(messages: 13, unanswered: 1, folded: folded),
     }
   })
 }
@@ -443,9 +460,8 @@ test "--fold-before folds three or more old messages, apart from the newer ones"
 test "with --no-fold, only the earlier history is folded" with scenarios {
   options = "--fold-before 2027-01-05T00:00:00Z --no-fold -o out.svg"
   with_tool(() => {
-    expect run_command(options, input: open_history) == CommandResult {
-      stderr: "arcs: 13 messages, 1 unanswered, 0 duplicates removed, 6 folded, 0 crossings\n",
-    }
+    expect run_command(options, input: open_history)
+      == CommandResult { stderr: summary(messages: 13, unanswered: 1, folded: 6) }
 
     page = Page.of(read_file("out.svg") else panic("it was saved"))
     expect page.inside(page.with_class("row")[0]).named("text").map(cell => cell.text) == [
@@ -461,9 +477,8 @@ test "with --no-fold, only the earlier history is folded" with scenarios {
 test "a history that's all old and settled is one fold with no arcs" with scenarios {
   options = "--fold-before 2027-02-01T00:00:00Z -o out.svg"
   with_tool(() => {
-    expect run_command(options, input: settled_history) == CommandResult {
-      stderr: "arcs: 12 messages, 0 unanswered, 0 duplicates removed, 12 folded, 0 crossings\n",
-    }
+    expect run_command(options, input: settled_history)
+      == CommandResult { stderr: summary(messages: 12, unanswered: 0, folded: 12) }
 
     page = Page.of(read_file("out.svg") else panic("it was saved"))
     expect page.with_class("stop").size == 1 and page.with_class("arc").is_empty()
@@ -485,7 +500,7 @@ test "an old question with a guessed answer is folded, along with its copy" with
   with_tool(() => {
     expect run_command(options, input: input) == CommandResult {
       stdout: "6\tc6\t2027-01-05 09:02\t9\tIs it free?\n",
-      stderr: "arcs: 6 messages, 1 unanswered, 1 duplicate removed, 3 folded, 0 crossings\n",
+      stderr: summary(messages: 6, unanswered: 1, duplicates: 1, folded: 3),
     }
   })
 }
@@ -516,8 +531,7 @@ test "the same words in reply to two missing parents are two messages" with scen
       stderr: as_lines([
         "arcs: warning: line 2: it replies to \"x\", which isn't in the export",
         "arcs: warning: line 3: it replies to \"y\", which isn't in the export",
-        "arcs: 3 messages, 1 unanswered, 0 duplicates removed, 0 folded, 0 crossings",
-      ]),
+      ]) + summary(messages: 3, unanswered: 1),
     }
   })
 }
@@ -535,9 +549,7 @@ test "a missing parent differs from one that's there, and its reply can have a c
   with_tool(() => {
     listed = run_command("--open", input: input)
     expect listed.exit_code == 0 and listed.stdout == "3\tb\t2027-01-04 09:05\t7;8\tYes\n"
-    expect listed.stderr.ends_with(
-      "arcs: 4 messages, 1 unanswered, 1 duplicate removed, 0 folded, 0 crossings\n"
-    )
+    expect listed.stderr.ends_with(summary(messages: 4, unanswered: 1, duplicates: 1))
   })
 }
 
@@ -562,9 +574,7 @@ test "a reply to a missing parent has copies as any other reply does" with scena
         "3\tc\t2027-01-04 09:03\t7;8\tTwo tickets",
         "4\td\t2027-01-04 09:04\t7\tSame id",
       ])
-    expect listed.stderr.ends_with(
-      "arcs: 4 messages, 4 unanswered, 4 duplicates removed, 0 folded, 0 crossings\n"
-    )
+    expect listed.stderr.ends_with(summary(messages: 4, unanswered: 4, duplicates: 4))
   })
 }
 
@@ -579,10 +589,8 @@ test "--chat warns if the ticket column is misnamed" with scenarios {
     b,2027-01-04T09:01:00Z,Sam,agent,,8,chat,Hello
     """
   with_tool(() => {
-    expect run_command("--chat chat --open", input: input) == CommandResult {
-      stderr: no_column("ticket")
-        + "arcs: 2 messages, 0 unanswered, 0 duplicates removed, 0 folded, 0 crossings\n",
-    }
+    expect run_command("--chat chat --open", input: input)
+      == CommandResult { stderr: no_column("ticket") + summary(messages: 2, unanswered: 0) }
   })
 }
 
@@ -594,10 +602,8 @@ test "--chat warns if the text column is misnamed" with scenarios {
     c,2027-01-04T09:02:00Z,Sam,agent,b,7,chat,It is X1.
     """
   with_tool(() => {
-    expect run_command("--chat chat --open", input: input) == CommandResult {
-      stderr: no_column("text")
-        + "arcs: 3 messages, 0 unanswered, 0 duplicates removed, 0 folded, 0 crossings\n",
-    }
+    expect run_command("--chat chat --open", input: input)
+      == CommandResult { stderr: no_column("text") + summary(messages: 3, unanswered: 0) }
   })
 }
 
@@ -669,7 +675,7 @@ test "--chat finds a name with a full-width space or two spaces, but not in othe
   with_tool(() => {
     expect run_command(options, input: input) == CommandResult {
       stdout: "5\te\t2027-01-04 09:04\t9\tOpen today?\n",
-      stderr: "arcs: 6 messages, 1 unanswered, 0 duplicates removed, 0 folded, 0 crossings\n",
+      stderr: summary(messages: 6, unanswered: 1),
     }
   })
 }
@@ -699,15 +705,11 @@ fn expect_chat_finds(name: Str) {
   expected = if name.char_list().all(c => c.is_space()) {
     CommandResult {
       stdout: "1\ta\t2027-01-04 09:00\t7\tRefund?\n",
-      stderr: as_lines([
-        "arcs: warning: no row has the channel \"\"",
-        "arcs: 2 messages, 1 unanswered, 0 duplicates removed, 0 folded, 0 crossings",
-      ]),
+      stderr: as_lines(["arcs: warning: no row has the channel \"\""])
+        + summary(messages: 2, unanswered: 1),
     }
   } else {
-    CommandResult {
-      stderr: "arcs: 2 messages, 0 unanswered, 0 duplicates removed, 0 folded, 0 crossings\n",
-    }
+    CommandResult { stderr: summary(messages: 2, unanswered: 0) }
   }
 
   with_tool(
