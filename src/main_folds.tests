@@ -1,0 +1,115 @@
+// Tests the command's folds, with --no-fold and --fold-before.
+import server/scenarios { CommandResult, read_file, run_command }
+import ./main { summary, with_tool }
+import ./viewer { Page }
+
+const complaint: [u8] = embed "../examples/complaint.csv"
+
+test "the example is folded unless --no-fold is given" with scenarios {
+  with_tool(() => {
+    expect run_command("", input: complaint).stderr
+      == summary(messages: 25, unanswered: 3, duplicates: 3, folded: 10)
+    expect run_command("--no-fold", input: complaint).stderr
+      == summary(messages: 25, unanswered: 3, duplicates: 3)
+  })
+}
+
+const settled_history = """
+  id,ticket,channel,time,sender,role,reply_to,text
+  m1,7,email,2027-01-04T09:00:00Z,Jo,customer,,Where is my order?
+  m2,7,email,2027-01-04T09:01:00Z,Desk,auto,m1,We got your request.
+  m3,7,email,2027-01-04T09:30:00Z,Sam,note,,Asked the depot.
+  m4,8,chat,2027-01-04T10:00:00Z,Jo,customer,,Can I change the address?
+  m5,8,chat,2027-01-04T10:02:00Z,Ida,agent,m4,Yes. It is changed.
+  m6,7,email,2027-01-04T11:00:00Z,Sam,agent,m1,It ships today.
+  m7,7,email,2027-01-06T09:00:00Z,Jo,customer,m6,It came but the lid is cracked.
+  m8,7,email,2027-01-06T09:10:00Z,Sam,agent,m7,Which color is it?
+  m9,7,email,2027-01-06T09:20:00Z,Jo,customer,m8,Blue.
+  m10,7,email,2027-01-06T09:30:00Z,Sam,agent,m9,Large or small?
+  m11,7,email,2027-01-06T09:40:00Z,Jo,customer,m10,Large.
+  m12,7,email,2027-01-06T09:50:00Z,Sam,agent,m11,A new lid is on its way.
+  """
+
+const open_history = """
+  {settled_history}
+  m13,7,email,2027-01-06T10:00:00Z,Jo,customer,m12,Do I send the old one back?
+  """
+
+test "--fold-before folds three or more old messages, apart from the newer ones" with scenarios {
+  (options, folded) = each(
+    ("2027-01-05T00:00:00Z", 11),
+    ("2027-01-04T11:02:00+01:00 --no-fold", 4),
+    ("2027-01-04T09:30:00Z", 5),
+    ("2027-01-04T09:30:00.000000001Z", 8),
+    ("2027-01-06T09:25:00Z", 9),
+    ("0000-01-01T00:00:00Z", 5),
+    ("9999-12-31T23:59:59Z", 12),
+  )
+  with_tool(() => {
+    expect run_command("--open --fold-before {options}", input: open_history) == CommandResult {
+      stdout: "13\tm13\t2027-01-06 10:00\t7\tDo I send the old one back?\n",
+      stderr: summary(messages: 13, unanswered: 1, folded: folded),
+    }
+  })
+}
+
+test "with --no-fold, only the earlier history is folded" with scenarios {
+  options = "--fold-before 2027-01-05T00:00:00Z --no-fold -o out.svg"
+  with_tool(() => {
+    expect run_command(options, input: open_history)
+      == CommandResult { stderr: summary(messages: 13, unanswered: 1, folded: 6) }
+
+    page = Page.of(read_file("out.svg") else panic("it was saved"))
+    expect page.inside(page.with_class("row")[0]).named("text").map(cell => cell.text) == [
+      "+6",
+      "2027-01-04 09:00",
+      "Jo, Desk, Sam, Ida",
+      "email · chat · 7 · 8",
+      "Messages 1 to 6: earlier history until 4 Jan, 11:00.",
+    ]
+  })
+}
+
+test "a history that's all old and settled is one fold with no arcs" with scenarios {
+  options = "--fold-before 2027-02-01T00:00:00Z -o out.svg"
+  with_tool(() => {
+    expect run_command(options, input: settled_history)
+      == CommandResult { stderr: summary(messages: 12, unanswered: 0, folded: 12) }
+
+    page = Page.of(read_file("out.svg") else panic("it was saved"))
+    expect page.with_class("stop").size == 1 and page.with_class("arc").is_empty()
+  })
+}
+
+test "an old question with a guessed answer is folded, along with its copy" with scenarios {
+  input = """
+    id,ticket,channel,time,sender,role,reply_to,text
+    c1,9,chat,2027-01-04T09:00:00Z,Jo,customer,,Is the shop open?
+    c2,9,chat,2027-01-04T09:01:00Z,Ida,note,,Checking the hours.
+    c3,9,chat,2027-01-04T09:02:00Z,Ida,agent,,Until six.
+    x1,7,chat,2027-01-04T10:00:00+01:00,Jo,customer,,Is the shop open?
+    c4,9,chat,2027-01-05T09:00:00Z,Jo,customer,,Can I park there?
+    c5,9,chat,2027-01-05T09:01:00Z,Ida,agent,,Yes you can.
+    c6,9,chat,2027-01-05T09:02:00Z,Jo,customer,,Is it free?
+    """
+  options = "--fold-before 2027-01-05T00:00:00Z --chat chat --open"
+  with_tool(() => {
+    expect run_command(options, input: input) == CommandResult {
+      stdout: "6\tc6\t2027-01-05 09:02\t9\tIs it free?\n",
+      stderr: summary(messages: 6, unanswered: 1, duplicates: 1, folded: 3),
+    }
+  })
+}
+
+test "--fold-before refuses anything but a time with its zone, and writes nothing" with scenarios {
+  written = each("2027-01-05", "2027-01-05T00:00:00", "2027-02-30T00:00:00Z", "yesterday", "")
+  options = each("in.csv", "in.csv -o out.svg", "in.csv --open", "missing.csv")
+  with_tool(() => {
+    expect run_command("{options} --fold-before={written}") == CommandResult {
+      exit_code: 2,
+      stderr: "arcs: --fold-before needs a time like 2027-01-04T09:30:00Z or 2027-01-04T10:30:00+01:00\n",
+    }
+
+    expect read_file("out.svg") is none
+  })
+}
