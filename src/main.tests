@@ -1,4 +1,5 @@
-// These tests run the real main on a simulated machine.
+// Tests the command's files and exit codes, and a whole run on a generated story. It also has the
+// helpers for main_chat, main_copies, main_folds, main_open and main_warnings, which test the rest.
 import server/scenarios { CommandResult, read_file, run_command, write_file }
 import ./reading { Sample }
 import ./stories { Story, number_of }
@@ -11,6 +12,7 @@ pub const small_export = """
   m3,2027-01-04T09:10:00Z,Ann,customer,m2,Can I change the address?
   """
 
+// Runs the real main on a simulated machine, which has the small export as in.csv.
 pub fn with_tool(scene: fn()) {
   scenarios.run(main, autostart: false, files: [("in.csv", small_export)], scene)
 }
@@ -39,7 +41,7 @@ fn count_of(count: Int, noun: Str) -> Text {
   if count == 1 { "1 {noun}" } else { "{count} {noun}s" }
 }
 
-const small_summary = summary(messages: 3, unanswered: 1)
+pub const small_summary = summary(messages: 3, unanswered: 1)
 
 test "reads a file or standard input, and prints or saves the picture" with scenarios {
   with_tool(() => {
@@ -151,114 +153,5 @@ test "a story's export gives its picture, and a warning for each bad reply" (sam
     listed = run_command("{options} --open", input: seen.story.export())
     expect listed.exit_code == 0 and listed.stderr == printed.stderr
     expect listed.stdout == run_command("{chats} --open", input: seen.story.export()).stdout
-  })
-}
-
-test "--open lists the red messages in place of the picture" with scenarios {
-  input = """
-    id,ticket,channel,time,sender,role,reply_to,text
-    x2,4790,email,2027-01-05T00:30:59+01:00,Jo,customer,,"Will I be credited
-    for the lost days?"
-    m1,4711,chat,2027-01-04T09:00:00Z,Jo,customer,,Where is my order?
-    m2,4711,chat,2027-01-04T09:01:00Z,Ida,agent,,At the depot.
-    m3,4711,chat,2027-01-04T09:02:00Z,Jo,customer,m2,thanks
-    m4,4711,email,2027-01-04T23:30:59Z,Jo,customer,,Will I be credited for the lost days?
-    m4,4790,email,2027-01-04T23:30:59Z,Jo,customer,,Will I be credited for the lost days?
-    m5,,email,2027-01-05T08:00:00Z,Jo,customer,,
-    """
-  with_tool(() => {
-    expect run_command("--open", input: input) == CommandResult {
-      stdout: as_lines([
-        "1\tm1\t2027-01-04 09:00\t4711\tWhere is my order?",
-        "3\tm3\t2027-01-04 09:02\t4711\tthanks",
-        "4\tx2\t2027-01-04 23:30\t4790;4711\tWill I be credited for the lost days?",
-        "5\tm5\t2027-01-05 08:00\t\t",
-      ]),
-      stderr: summary(messages: 5, unanswered: 4, duplicates: 2),
-    }
-  })
-}
-
-test "--out saves the list, even an empty one" with scenarios {
-  with_tool(() => {
-    expect run_command("in.csv --open -o open.txt") == CommandResult { stderr: small_summary }
-    expect read_file("open.txt") == "3\tm3\t2027-01-04 09:10\t\tCan I change the address?\n"
-    answered = "{small_export}\nm4,2027-01-04T09:15:00Z,Bo,agent,m3,Yes."
-    expect run_command("--open -o open.txt", input: answered).exit_code == 0
-    expect read_file("open.txt") == ""
-  })
-}
-
-test "the list is refused whenever the picture is, and changes no file" with scenarios {
-  (options, input) = each(
-    ("in.csv -o ./in.csv", ""),
-    ("-o in.csv", small_export),
-    ("-o in.csv", "id"),
-    ("in.csv -o nowhere/out", ""),
-  )
-  with_tool(() => {
-    refused = run_command("{options} --open", input: input)
-    expect refused.exit_code != 0 and refused == run_command(options, input: input)
-    expect read_file("in.csv") == small_export
-  })
-}
-
-test "the same words in reply to two missing parents are two messages" with scenarios {
-  input = """
-    id,time,sender,role,reply_to,ticket,channel,text
-    a,2027-01-04T09:05:00Z,Jo,customer,x,7,chat,Yes
-    b,2027-01-04T09:05:00Z,Jo,customer,y,7,chat,Yes
-    c,2027-01-04T09:06:00Z,Sam,agent,a,7,chat,Done
-    """
-  with_tool(() => {
-    expect run_command("--open", input: input) == CommandResult {
-      stdout: "2\tb\t2027-01-04 09:05\t7\tYes\n",
-      stderr: as_lines([
-        "arcs: warning: line 2: it replies to \"x\", which isn't in the export",
-        "arcs: warning: line 3: it replies to \"y\", which isn't in the export",
-      ]) + summary(messages: 3, unanswered: 1),
-    }
-  })
-}
-
-test "a missing parent differs from one that's there, and its reply can have a copy"
-    with scenarios {
-  input = """
-    id,time,sender,role,reply_to,ticket,channel,text
-    x,2027-01-04T09:04:00Z,Sam,agent,,7,chat,Shall I cancel it?
-    a,2027-01-04T09:05:00Z,Jo,customer,x,7,chat,Yes
-    b,2027-01-04T09:05:00Z,Jo,customer,y,7,chat,Yes
-    b2,2027-01-04T09:05:00Z,Jo,customer,y,8,chat,Yes
-    c,2027-01-04T09:06:00Z,Sam,agent,a,7,chat,Done
-    """
-  with_tool(() => {
-    listed = run_command("--open", input: input)
-    expect listed.exit_code == 0 and listed.stdout == "3\tb\t2027-01-04 09:05\t7;8\tYes\n"
-    expect listed.stderr.ends_with(summary(messages: 4, unanswered: 1, duplicates: 1))
-  })
-}
-
-test "a reply to a missing parent has copies as any other reply does" with scenarios {
-  input = """
-    id,time,sender,role,reply_to,ticket,channel,text
-    a,2027-01-04T09:01:00Z,Jo,customer,x,7,email,Same parent
-    a2,2027-01-04T09:01:00Z,Jo,customer,x,7,email,Same parent
-    b,2027-01-04T09:02:00Z,Jo,customer,x,7,email,One link lost
-    b2,2027-01-04T09:02:00Z,Jo,customer,,7,email,One link lost
-    c,2027-01-04T09:03:00Z,Jo,customer,x,7,email,Two tickets
-    c2,2027-01-04T09:03:00Z,Jo,customer,y,8,email,Two tickets
-    d,2027-01-04T09:04:00Z,Jo,customer,x,7,email,Same id
-    d,2027-01-04T09:04:00Z,Jo,customer,y,7,email,Same id
-    """
-  with_tool(() => {
-    listed = run_command("--open", input: input)
-    expect listed.exit_code == 0
-      and listed.stdout == as_lines([
-        "1\ta\t2027-01-04 09:01\t7\tSame parent",
-        "2\tb\t2027-01-04 09:02\t7\tOne link lost",
-        "3\tc\t2027-01-04 09:03\t7;8\tTwo tickets",
-        "4\td\t2027-01-04 09:04\t7\tSame id",
-      ])
-    expect listed.stderr.ends_with(summary(messages: 4, unanswered: 4, duplicates: 4))
   })
 }
