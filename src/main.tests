@@ -101,6 +101,40 @@ test "a refused export leaves the old picture alone" with scenarios {
   })
 }
 
+test "an id that names two messages is refused, with both lines" with scenarios {
+  input = """
+    id,ticket,channel,time,sender,role,reply_to,text
+    1,7,email,2027-01-04T09:00:00Z,Jo,customer,,Can I cancel?
+    1,8,email,2027-01-04T10:00:00Z,Jo,customer,,Where is my refund?
+    """
+  with_tool(() => {
+    write_file("export.csv", input)
+    expect run_command("export.csv -o out.svg") == CommandResult {
+      exit_code: 1,
+      stderr: "arcs: line 3: line 2 has the same id, but another time, sender, role or text\n",
+    }
+
+    expect read_file("out.svg") is none
+  })
+}
+
+test "one row with an unknown role is enough to save no picture" with scenarios {
+  input = """
+    id,ticket,channel,time,sender,role,reply_to,text
+    q,7,email,2027-01-04T09:00:00Z,Jo,customer,,Can I cancel?
+    r,7,email,2027-01-04T09:05:00Z,Sam,private,q,Ask billing.
+    """
+  with_tool(() => {
+    write_file("export.csv", input)
+    expect run_command("export.csv -o out.svg") == CommandResult {
+      exit_code: 1,
+      stderr: "arcs: line 3: the role isn't customer, agent, note or auto\n",
+    }
+
+    expect read_file("out.svg") is none
+  })
+}
+
 test "a picture that can't be saved exits with 3" with scenarios {
   with_tool(() => expect run_command("in.csv -o nowhere/out.svg").exit_code == 3)
 }

@@ -1,5 +1,5 @@
 // Tests the command's folds, with --no-fold and --fold-before.
-import server/scenarios { CommandResult, read_file, run_command }
+import server/scenarios { CommandResult, read_file, run_command, write_file }
 import ./main { summary, with_tool }
 import ./viewer { Page }
 
@@ -11,6 +11,23 @@ test "the example is folded unless --no-fold is given" with scenarios {
       == summary(messages: 25, unanswered: 3, duplicates: 3, folded: 10)
     expect run_command("--no-fold", input: complaint).stderr
       == summary(messages: 25, unanswered: 3, duplicates: 3)
+  })
+}
+
+test "with --no-fold, three answers in their questions' order leave a crossing" with scenarios {
+  input = """
+    id,ticket,channel,time,sender,role,reply_to,text
+    a,7,email,2027-01-04T09:00:00Z,Jo,customer,,Where is it?
+    b,7,email,2027-01-04T09:01:00Z,Jo,customer,,Can I collect it?
+    c,7,email,2027-01-04T09:02:00Z,Jo,customer,,When do you close?
+    d,7,email,2027-01-04T09:10:00Z,Sam,agent,a,At the depot.
+    e,7,email,2027-01-04T09:11:00Z,Sam,agent,b,Yes you can.
+    f,7,email,2027-01-04T09:12:00Z,Sam,agent,c,At six.
+    """
+  with_tool(() => {
+    write_file("export.csv", input)
+    expect run_command("export.csv --no-fold -o out.svg")
+      == CommandResult { stderr: summary(messages: 6, unanswered: 0, crossings: 1) }
   })
 }
 
@@ -97,6 +114,32 @@ test "an old question with a guessed answer is folded, along with its copy" with
     expect run_command(options, input: input) == CommandResult {
       stdout: "6\tc6\t2027-01-05 09:02\t9\tIs it free?\n",
       stderr: summary(messages: 6, unanswered: 1, duplicates: 1, folded: 3),
+    }
+  })
+}
+
+test "the history folds around a sign-off, an open question and a slow answer" with scenarios {
+  input = """
+    id,ticket,channel,time,sender,role,reply_to,text
+    m1,7,chat,2027-01-04T09:00:00Z,Jo,customer,,Where is my order?
+    m2,7,chat,2027-01-04T09:01:00Z,Ida,agent,m1,At the depot.
+    m3,7,chat,2027-01-04T09:02:00Z,Ida,note,,Asked the depot.
+    m4,7,chat,2027-01-04T09:03:00Z,Jo,customer,,thanks
+    m5,7,email,2027-01-04T10:00:00Z,Jo,customer,,Can I change the address?
+    m6,7,email,2027-01-04T10:01:00Z,Desk,auto,m5,We got your request.
+    m7,7,email,2027-01-04T10:05:00Z,Sam,agent,m5,It is changed.
+    m8,7,email,2027-01-04T11:00:00Z,Jo,customer,,Will I be credited?
+    m9,7,email,2027-01-04T11:05:00Z,Sam,note,m8,Billing to confirm.
+    m10,7,email,2027-01-04T12:00:00Z,Jo,customer,,When will it ship?
+    m11,7,email,2027-01-05T12:00:01Z,Sam,agent,m10,It ships today.
+    m12,7,email,2027-01-05T12:05:00Z,Sam,note,,Closing.
+    """
+  with_tool(() => {
+    write_file("export.csv", input)
+    options = "--chat chat --fold-before 2027-02-01T00:00:00Z --open"
+    expect run_command("export.csv {options}") == CommandResult {
+      stdout: "8\tm8\t2027-01-04 11:00\t7\tWill I be credited?\n",
+      stderr: summary(messages: 12, unanswered: 1, folded: 6),
     }
   })
 }

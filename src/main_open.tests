@@ -1,5 +1,5 @@
 // Tests the command's --open: which messages it lists, in what order, and where the list goes.
-import server/scenarios { CommandResult, read_file, run_command }
+import server/scenarios { CommandResult, read_file, run_command, write_file }
 import ./main { as_lines, small_export, small_summary, summary, with_tool }
 
 test "--open lists the red messages in place of the picture" with scenarios {
@@ -23,6 +23,43 @@ test "--open lists the red messages in place of the picture" with scenarios {
         "5\tm5\t2027-01-05 08:00\t\t",
       ]),
       stderr: summary(messages: 5, unanswered: 4, duplicates: 2),
+    }
+  })
+}
+
+test "a question stays open after an automatic reply, a note and a reply to the note"
+    with scenarios {
+  input = """
+    Text,Role,priority,ID,reply_to,Sender,Time
+    Where is my refund?,Customer,high,m1,,Jo,2027-01-04T09:00:00Z
+    We got your request.,AUTO,high,m2,m1,Desk,2027-01-04T09:00:05Z
+    Ask billing.,note,high,m3,m1,Sam,2027-01-04T09:10:00Z
+    Billing has it.,agent,high,m4,m3,Ida,2027-01-04T09:20:00Z
+    """
+  with_tool(() => {
+    expect run_command("--open", input: input) == CommandResult {
+      stdout: "1\tm1\t2027-01-04 09:00\t\tWhere is my refund?\n",
+      stderr: summary(messages: 4, unanswered: 1),
+    }
+  })
+}
+
+test "at one instant, a message is numbered after what it replies to" with scenarios {
+  input = """
+    id,ticket,channel,time,sender,role,reply_to,text
+    c,7,chat,2027-01-04T09:00:00Z,Jo,customer,b,Can I collect it?
+    b,7,chat,2027-01-04T09:00:00Z,Sam,agent,a,At the depot.
+    x,7,chat,2027-01-04T09:00:00Z,Jo,customer,,Hello?
+    a,7,chat,2027-01-04T09:00:00Z,Jo,customer,,Where is it?
+    """
+  with_tool(() => {
+    write_file("export.csv", input)
+    expect run_command("export.csv --open") == CommandResult {
+      stdout: as_lines([
+        "1\tx\t2027-01-04 09:00\t7\tHello?",
+        "4\tc\t2027-01-04 09:00\t7\tCan I collect it?",
+      ]),
+      stderr: summary(messages: 4, unanswered: 2),
     }
   })
 }

@@ -1,5 +1,5 @@
 // Tests the command's warnings, in the order that it prints them: channels, columns and replies.
-import server/scenarios { CommandResult, run_command }
+import server/scenarios { CommandResult, run_command, write_file }
 import ./main { as_lines, summary, with_tool }
 
 test "a --chat name that no row has gets one warning" with scenarios {
@@ -121,5 +121,21 @@ test "a reply to a missing or later message gets a warning, and answers nothing"
     }
 
     expect not run_command("", input: input.replace("gone", "\u{1b}[2J")).stderr.contains("\u{1b}")
+  })
+}
+
+test "a reply is dated before its parent if its time zone makes it so" with scenarios {
+  input = """
+    id,ticket,channel,time,sender,role,reply_to,text
+    q,7,email,2027-01-04T09:00:00Z,Jo,customer,,Can I cancel?
+    r,7,email,2027-01-04T09:30:00+01:00,Sam,agent,q,Yes you can.
+    """
+  with_tool(() => {
+    write_file("export.csv", input)
+    expect run_command("export.csv --open") == CommandResult {
+      stdout: "2\tq\t2027-01-04 09:00\t7\tCan I cancel?\n",
+      stderr: as_lines(["arcs: warning: line 3: it replies to \"q\", which has a later time"])
+        + summary(messages: 2, unanswered: 1),
+    }
   })
 }
