@@ -1,6 +1,5 @@
-import ./export { Role }
-import ./picture
-import ./reading { Reading, Sample, SeenArc, mark_reach }
+import ./export { Role, Row }
+import ./reading { Reading, Sample, SeenArc, mark_reach, page_of }
 import ./samples { Name, at_minute, rally, row }
 import ./viewer { Element, Page }
 
@@ -227,10 +226,8 @@ test "a ticket's lane has a dot under each of its messages, and no other" (sampl
   }
 }
 
-// Returns the picture of a question in each of these tickets.
-fn page_of_tickets(tickets: [Text]) -> Page {
-  conversation = Conversation.of(tickets.map(ticket => row(ticket, 1, :customer, ticket: ticket)))
-  Page.of(picture.draw(conversation, Layout.of(conversation, true)))
+fn questions_in(tickets: [Text]) -> List<Row> {
+  tickets.map(ticket => row(ticket, 1, :customer, ticket: ticket))
 }
 
 fn lane_names(page: Page) -> List<Element> {
@@ -238,13 +235,13 @@ fn lane_names(page: Page) -> List<Element> {
 }
 
 test "two tickets with one prefix have different names" {
-  expect lane_names(page_of_tickets(["SUPPORT-4711", "SUPPORT-4790"])).map(name => name.text)
+  expect lane_names(page_of(questions_in(["SUPPORT-4711", "SUPPORT-4790"]))).map(name => name.text)
     == ["Ticket SUPPORT-4711", "Ticket SUPPORT-4790"]
 }
 
 test "a ticket of 40 wide letters is named in full" {
   ticket = each("W", "票").repeat(40)
-  expect lane_names(page_of_tickets([ticket]))[0].text == "Ticket {ticket}"
+  expect lane_names(page_of(questions_in([ticket])))[0].text == "Ticket {ticket}"
 }
 
 type PrefixSize = Int where 0 <= it <= 35
@@ -260,7 +257,7 @@ test "a lane names any ticket of up to 40 letters in full" (names: List<Name>) {
 }
 
 fn expect_named_in_full(tickets: [Text]) {
-  page = page_of_tickets(tickets)
+  page = page_of(questions_in(tickets))
   names = lane_names(page)
   expect names.map(name => name.text) == tickets.map(ticket => "Ticket {ticket}")
   for name in names {

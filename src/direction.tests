@@ -1,18 +1,10 @@
 import unicode
 import ./bidi { shown, without_marks }
-import ./conversation { Conversation }
 import ./export { Row }
-import ./layout { Layout }
-import ./picture
+import ./reading { page_of }
 import ./samples { at_minute, row }
 import ./typeset
 import ./viewer { Page }
-
-// Messages before minute 0 are folded.
-fn page_of(rows: [Row]) -> Page {
-  conversation = Conversation.of(rows)
-  Page.of(picture.draw(conversation, Layout.of(conversation, false, at_minute(0))))
-}
 
 // `shown` goes from left to right, so it has an Arabic or Hebrew word's last letter first.
 fn backward(word: Str) -> Text { word.char_list().reversed().map(c => "{c}").join("") }
@@ -130,7 +122,8 @@ fn Cells.row(self, number: Int) -> Row {
 // Returns a picture with one fold, which holds these questions and an agent's answer to both.
 fn folded(questions: [Cells; 2]) -> Page {
   (first, second) = (questions[0].row(0), questions[1].row(1))
-  page_of([first, second, Row { ..row("r", -1, :agent), replies_to: [first.id, second.id] }])
+  answer = Row { ..row("r", -1, :agent), replies_to: [first.id, second.id] }
+  page_of([first, second, answer], fold_before: at_minute(0))
 }
 
 fn distinct(first: Pieces, second: Pieces) -> List<Phrase> {

@@ -1,14 +1,9 @@
 import codec
 import ./export { Role, Row }
-import ./reading { Reading, Sample, mark_reach }
+import ./reading { Reading, Sample, mark_reach, page_of, svg_of }
 import ./samples { row, unlinked_rally }
 import ./stories { Scene, Story }
 import ./viewer { Element, Page }
-
-fn svg_of(rows: [Row], chat_channels: [Text] = []) -> Text {
-  conversation = Conversation.of(rows, chat_channels)
-  draw(conversation, Layout.of(conversation, true))
-}
 
 // Checks what a browser needs to show the file at all: tags that balance, known entities, and no
 // character that XML forbids.
@@ -50,7 +45,7 @@ test "the title names each customer once, and nobody else" {
     row("d", 4, :customer),
   ]
   rows[2].content.sender = "Ann"
-  expect Page.of(svg_of(rows)).with_class("title")[0].text == "Conversation with customer, Ann"
+  expect page_of(rows).with_class("title")[0].text == "Conversation with customer, Ann"
 }
 
 test "no text from the export becomes markup" (noise: Text) {
@@ -145,7 +140,7 @@ test "from the top down, no part of the picture runs into the next" (sample: Sam
 fn extent_of(texts: [Element]) -> List<Int> { texts.flat_map(text => [text.y() - 10, text.y()]) }
 
 test "an arc has the color of its role's mark, and no other role has that color" {
-  page = Page.of(svg_of([]))
+  page = page_of([])
   var colors = Set<Text>()
   for role in Role.all {
     mark = page.rule(".mark.{role.name}")
@@ -165,7 +160,7 @@ fn is_reddish(color: Str) -> Bool {
 }
 
 test "an unanswered message is red, and no other mark is" {
-  page = Page.of(svg_of([]))
+  page = page_of([])
   expect is_reddish(page.rule(each(".band", ".flag", ".row.unanswered .stripe"))["fill"])
   for mark in Mark.all {
     expect is_reddish(page.rule(".mark.{mark.name}")["fill"]) == (mark == :unanswered)

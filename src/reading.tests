@@ -1,10 +1,27 @@
-// Looks at a story's picture as an agent would, with only the SVG to go by.
+// Draws pictures for the other tests, and looks at them as an agent would, with only the SVG to go
+// by.
 import ./conversation { Conversation }
-import ./export { Role }
+import ./export { Role, Row }
+import ./instant { Instant }
 import ./layout { Layout }
 import ./picture
 import ./stories { Scene, Story, number_of }
 import ./viewer { Element, Page, read_numbers }
+
+// With no options, this is the picture that the command draws with none.
+pub fn svg_of(
+  rows: [Row],
+  chat_channels: [Text] = [],
+  should_fold_newer: Bool = true,
+  fold_before: Instant? = none,
+) -> Text {
+  conversation = Conversation.of(rows, chat_channels)
+  picture.draw(conversation, Layout.of(conversation, should_fold_newer, fold_before))
+}
+
+pub fn page_of(rows: [Row], fold_before: Instant? = none) -> Page {
+  Page.of(svg_of(rows, fold_before: fold_before))
+}
 
 // No mark reaches farther from its center.
 pub const mark_reach = 21
@@ -39,10 +56,7 @@ pub data SeenStop { x: Int, y: Int, label: Text, caption: Text, row: Page, numbe
 pub fn Sample.read(self) -> Reading {
   var story = Story.of(@scenes, @seed)
   if @cut is some(pick) { story.fold_before = story.pick_time(pick) }
-  conversation = Conversation.of(story.rows, @live.channels())
-  page = Page.of(
-    picture.draw(conversation, Layout.of(conversation, @should_fold_newer, story.fold_before))
-  )
+  page = Page.of(svg_of(story.rows, @live.channels(), @should_fold_newer, story.fold_before))
   legend = read_legend(page)
   groups = page.with_class("stop").sorted_by(group => group.x())
   rows = page.with_class("row").sorted_by(row => row.y()).map(row => page.inside(row))

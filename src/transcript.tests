@@ -1,10 +1,7 @@
 import time
 import ./export { Row }
 import ./folds { find_stops }
-import ./instant { Instant }
-import ./layout { Layout }
-import ./picture
-import ./reading { Reading, Sample, SeenStop }
+import ./reading { Reading, Sample, SeenStop, page_of }
 import ./samples { Letter, Name, at_minute, rally, row, unlinked_rally }
 import ./stories { Story, number_of }
 import ./viewer { Element, Page }
@@ -134,11 +131,6 @@ test "a question after a row of dashes stays on the page" {
   }
 }
 
-fn page_of(rows: [Row], fold_before: Instant? = none) -> Page {
-  conversation = Conversation.of(rows)
-  Page.of(picture.draw(conversation, Layout.of(conversation, true, fold_before)))
-}
-
 fn list_on(page: Page) -> List<Page> { page.with_class("row").map(group => page.inside(group)) }
 
 // Returns the lines that name a row's channels and tickets. Its first quiet text is its time.
@@ -173,10 +165,13 @@ test "each row says which tickets its message is in" {
 }
 
 test "an old fold is called earlier history, and a newer one isn't" {
-  expect page_of(rally(8), at_minute(4)).with_class("remark").map(remark => remark.text) == [
-    "Messages 1 to 4: earlier history until 1 Jan, 00:03.",
-    "Messages 5 to 7: routine back-and-forth until 1 Jan, 00:06.",
-  ]
+  expect page_of(rally(8), fold_before: at_minute(4))
+      .with_class("remark")
+      .map(remark => remark.text)
+    == [
+      "Messages 1 to 4: earlier history until 1 Jan, 00:03.",
+      "Messages 5 to 7: routine back-and-forth until 1 Jan, 00:06.",
+    ]
 }
 
 test "an old fold names its channels and then its tickets, in the line's order, not the export's" {
@@ -184,7 +179,7 @@ test "an old fold names its channels and then its tickets, in the line's order, 
   for at, ticket in ["", "T2", "T1", "T2"] { rows[at].ticket = ticket }
   for at, channel in ["sms", "", "sms", "chat"] { rows[at].channel = channel }
   rows.push(Row { ..rows[3], ticket: "T0" })
-  expect list_on(page_of(rows.reversed(), at_minute(4)))
+  expect list_on(page_of(rows.reversed(), fold_before: at_minute(4)))
       .map(listed => names_shown(listed).join(" "))
     == ["sms chat T2 T1 T0"]
 }
@@ -202,7 +197,7 @@ fn page_of_places(answered: [Place], forgotten: [Place]) -> Page {
   rows = notes
     + copied_to(answered, [row("ack", 0, :auto)] + rally(6))
     + copied_to(forgotten, [question])
-  page = page_of(rows, at_minute(0))
+  page = page_of(rows, fold_before: at_minute(0))
   expect page.with_class("row").map(group => group.has_class("fold")) == [true, false, true, false]
   page
 }
