@@ -1,7 +1,7 @@
 import unicode
 import ./bidi { shown, without_marks }
 import ./export { Row }
-import ./reading { page_of }
+import ./reading { page_of, read_list, read_summary }
 import ./samples { at_minute, row }
 import ./typeset
 import ./viewer { Page }
@@ -19,13 +19,13 @@ const mixed_export = """
 test "an Arabic or Hebrew message with Latin words reads from the right" {
   (at, ordered, received) = each((0, "طلبت", "ووصلني"), (1, "הזמנתי", "וקיבלתי"))
   page = page_of(export.parse(mixed_export).rows)
-  expect page.with_class("quiet")[0].text
+  expect read_summary(page)
     == "3 messages, 3 unanswered, 0 duplicates removed, 0 folded, 0 crossings"
 
-  listed = page.inside(page.with_class("row")[at])
+  listed = read_list(page)[at]
   seen = "iPad {backward(received)} iPhone {backward(ordered)}"
-  expect shown(listed.with_class("words")[0].text) == seen
-  expect shown(listed.named("title")[0].text).ends_with("): {seen}")
+  expect shown(listed.words[0].text) == seen
+  expect shown(listed.tooltip).ends_with("): {seen}")
 }
 
 type Side = left | right
@@ -54,13 +54,12 @@ test "a message runs as its first letter does, when it's wrapped, cut or pointed
   from_right = starts_from_right(words)
   for parent in ["", "q"] {
     page = page_of([question, row("r", 2, :agent, parent)])
-    listed = page.inside(page.with_class("row")[0])
-    for line in listed.with_class("words") {
+    listed = read_list(page)[0]
+    for line in listed.words {
       expect shown(line.text) == shown(without_marks(line.text), from_right)
     }
 
-    expect shown(listed.named("title")[0].text)
-      == "customer (q): {shown(question.content.text, from_right)}"
+    expect shown(listed.tooltip) == "customer (q): {shown(question.content.text, from_right)}"
   }
 }
 
@@ -84,7 +83,7 @@ test "only a letter sets a text's direction, in any script" {
 
 test "a ticket's number isn't turned around by an Arabic channel's name" {
   page = page_of(export.parse(mixed_export).rows)
-  places = page.inside(page.with_class("row")[2]).with_class("quiet")[1]
+  places = read_list(page)[2].places[0]
   expect shown(places.text) == "{backward("دردشة")} · 4711-2"
 }
 
@@ -150,11 +149,7 @@ test "no sender or ticket reorders its neighbors in the title, a fold's row or a
   page = folded([a, b])
   senders = distinct(a.sender, b.sender)
   expect_list(page.with_class("title")[0].text, "Conversation with ", senders)
-  expect_list(
-    page.inside(page.with_class("row")[0]).named("text")[2].text,
-    "",
-    senders + [Phrase { written: "agent" }],
-  )
+  expect_list(read_list(page)[0].senders, "", senders + [Phrase { written: "agent" }])
 
   lanes = page.with_class("small")[1..]
   for at, ticket in distinct(a.ticket, b.ticket) {
@@ -167,13 +162,12 @@ test "a sender runs as its first letter does in its own row too" (cells: Cells) 
   var message = cells.row(0)
   message.content.role = each(:customer, :agent)
   page = page_of([message])
-  sender = page.inside(page.with_class("row")[0]).named("text")[2]
-  expect_list(sender.text, "", [Phrase.of(cells.sender)])
+  expect_list(read_list(page)[0].senders, "", [Phrase.of(cells.sender)])
 }
 
 test "a row's tooltip shows each sender, id and text as it looks alone" (a: Cells, b: Cells) {
   page = folded([a, b])
-  lines = page.inside(page.with_class("row")[0]).named("title")[0].text.lines()
+  lines = read_list(page)[0].tooltip.lines()
   for at, cells in [a, b] {
     id = Phrase { ..Phrase.of(cells.id), written: cells.row(at).id }
     expect shown(lines[at])
@@ -187,7 +181,7 @@ test "a row's channels and then its tickets go from left to right, each as it lo
 ) {
   page = folded([a, b])
   var waiting = distinct(a.channel, b.channel) + distinct(a.ticket, b.ticket)
-  for line in page.inside(page.with_class("row")[0]).with_class("quiet")[1..] {
+  for line in read_list(page)[0].places {
     rest = waiting.split_off(line.text.count(" · ") + 1)
     names = replace(edit waiting, rest)
     expect shown(line.text) == names.map(name => name.shortened().alone()).join(" · ")

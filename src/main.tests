@@ -1,7 +1,7 @@
 // Tests the command's files and exit codes, and a whole run on a generated story. It also has the
 // helpers for main_chat, main_copies, main_folds, main_open and main_warnings, which test the rest.
 import server/scenarios { CommandResult, read_file, run_command, write_file }
-import ./reading { Sample }
+import ./reading { Sample, read_summary }
 import ./stories { Story, number_of }
 import ./viewer { Page }
 
@@ -182,7 +182,7 @@ test "a story's export gives its picture, and a warning for each bad reply" (sam
     printed = run_command(options, input: seen.story.export())
     expect printed.exit_code == 0 and Page.of(printed.stdout) == seen.page
     expect printed.stderr.lines().map(line => "{line}")
-      == expected_warnings(seen.story, sample.live.channels()) + ["arcs: {seen.summary()}"]
+      == expected_warnings(seen.story, sample.live.channels()) + ["arcs: {read_summary(seen.page)}"]
 
     listed = run_command("{options} --open", input: seen.story.export())
     expect listed.exit_code == 0 and listed.stderr == printed.stderr

@@ -1,6 +1,6 @@
 import codec
 import ./export { Role, Row }
-import ./reading { Reading, Sample, mark_reach, page_of, svg_of }
+import ./reading { Reading, Sample, mark_reach, page_of, read_summary, svg_of }
 import ./samples { row, unlinked_rally }
 import ./stories { Scene, Story }
 import ./viewer { Element, Page }
@@ -73,7 +73,7 @@ test "each stop and arc is drawn once, and each unanswered message is flagged" (
 test "the summary counts what happened and what's drawn" (sample: Sample) {
   seen = sample.read()
   Reading { story, stops, .. } = seen
-  counts = seen.summary().replace(",", "").words().filter_map(word => word.to_int())
+  counts = read_summary(seen.page).replace(",", "").words().filter_map(word => word.to_int())
   unanswered = stops.flat_map(stop => stop.numbers).count(number => story.is_unanswered(number))
   folded = stops.filter(stop => stop.numbers.size > 1).sum(stop => stop.numbers.size)
   expect counts
@@ -124,11 +124,9 @@ test "from the top down, no part of the picture runs into the next" (sample: Sam
     page.with_class("dot").map(dot => dot.y()),
   ]
   for stop in seen.stops {
-    stripe = stop.row.with_class("stripe")[0]
+    stripe = stop.row.stripe
     parts.push([stripe.y()])
-    for line in stop.row.with_class("words") + stop.row.with_class("remark") {
-      parts.push(extent_of([line]))
-    }
+    for line in stop.row.words + stop.row.remarks { parts.push(extent_of([line])) }
 
     parts.push([stripe.y() + stripe.number("height")])
   }

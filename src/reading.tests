@@ -51,7 +51,7 @@ pub data Reading { story: Story, page: Page, stops: List<SeenStop> }
 
 // `label` is what the legend calls its mark. `row` is its row in the list under the diagram, which
 // tells the `numbers` that its messages have in the story.
-pub data SeenStop { x: Int, y: Int, label: Text, caption: Text, row: Page, numbers: List<Int> }
+pub data SeenStop { x: Int, y: Int, label: Text, caption: Text, row: SeenRow, numbers: List<Int> }
 
 pub fn Sample.read(self) -> Reading {
   var story = Story.of(@scenes, @seed)
@@ -59,20 +59,20 @@ pub fn Sample.read(self) -> Reading {
   page = Page.of(svg_of(story.rows, @live.channels(), @should_fold_newer, story.fold_before))
   legend = read_legend(page)
   groups = page.with_class("stop").sorted_by(group => group.x())
-  rows = page.with_class("row").sorted_by(row => row.y()).map(row => page.inside(row))
+  rows = read_list(page)
   expect rows.size == groups.size
 
   var stops = List<SeenStop>()
   for at, group in groups {
     (look, caption) = read_mark(page.inside(group))
-    expect read_mark(rows[at]) == (look, caption)
+    expect read_mark(rows[at].parts) == (look, caption)
     stops.push(SeenStop {
       x: group.x(),
       y: group.y(),
       label: legend[look],
       caption,
       row: rows[at],
-      numbers: rows[at].named("title")[0].text.lines().map(line => number_in(line)),
+      numbers: rows[at].tooltip.lines().map(line => number_in(line)),
     })
   }
 
@@ -103,7 +103,50 @@ fn number_in(line: Str) -> Int {
   number_of(line.cut(')').0.cut('(').1 else panic("the line has an id"))
 }
 
-pub fn Reading.summary(self) -> Text { @page.elements[@page.with_class("title")[0].end].text }
+pub fn read_summary(page: Page) -> Text {
+  summary = page.elements[page.with_class("title")[0].end]
+  expect summary == page.with_class("quiet")[0]
+  summary.text
+}
+
+// A row of the list under the diagram. `places` are the lines that name its channels and tickets,
+// and `parts` is all that's drawn in it.
+pub data SeenRow {
+  time: Text,
+  senders: Text,
+  places: List<Element>,
+  words: List<Element>,
+  remarks: List<Element>,
+  tooltip: Text,
+  stripe: Element,
+  parts: Page,
+}
+
+// Returns the rows from the top down.
+pub fn read_list(page: Page) -> List<SeenRow> {
+  groups = page.with_class("row")
+  expect groups.map(group => group.y()).is_sorted()
+  groups.map(group => read_row(page.inside(group)))
+}
+
+// The time and the senders have no class of their own, so they're known by their columns.
+fn read_row(parts: Page) -> SeenRow {
+  [_caption, time, senders, ..] = parts.named("text").sorted_by(cell => cell.x()) else {
+    panic("a row has its cells")
+  }
+
+  expect time.has_class("quiet")
+  SeenRow {
+    time: time.text,
+    senders: senders.text,
+    places: parts.with_class("quiet").filter(line => line != time),
+    words: parts.with_class("words"),
+    remarks: parts.with_class("remark"),
+    tooltip: parts.named("title")[0].text,
+    stripe: parts.with_class("stripe")[0],
+    parts,
+  }
+}
 
 // An arc's ends are at the height `y`. It takes `bend` pixels to rise, and `rise` is negative if it
 // hangs below.

@@ -1,7 +1,7 @@
 import time
 import ./export { Row }
 import ./folds { find_stops }
-import ./reading { Reading, Sample, SeenStop, page_of }
+import ./reading { Reading, Sample, SeenRow, SeenStop, page_of, read_list, read_summary }
 import ./samples { Letter, Name, at_minute, rally, row, unlinked_rally }
 import ./stories { Story, number_of }
 import ./viewer { Element, Page }
@@ -9,6 +9,12 @@ import ./viewer { Element, Page }
 fn transcript_of(rows: [Row], chat_channels: [Text] = []) -> Text {
   conversation = Conversation.of(rows, chat_channels)
   draw(conversation, find_stops(conversation, true)).svg.into_text()
+}
+
+fn names_in(line: Str) -> List<Text> { line.split_text(" · ").map(name => "{name}") }
+
+fn names_shown(listed: SeenRow) -> List<Text> {
+  listed.places.flat_map(line => names_in(line.text))
 }
 
 test "an unanswered message says what it got instead" {
@@ -48,18 +54,14 @@ test "a stop's row says when, who and where, and pointing at it shows every word
   Reading { story, stops, .. } = sample.read()
   for stop in stops {
     held = stop.numbers.map(number => story.sent[number])
-    [_, when, who, ..] = stop.row.named("text").sorted_by(cell => cell.x()) else {
-      panic("a row has its cells")
-    }
-
-    expect when.text == time.format(held[0].content.time.second)[..16].replace("T", " ")
-    expect who.text == Set.of(held.map(sent => sent.content.sender)).keys().join(", ")
+    expect stop.row.time == time.format(held[0].content.time.second)[..16].replace("T", " ")
+    expect stop.row.senders == Set.of(held.map(sent => sent.content.sender)).keys().join(", ")
     rows = stop.numbers.flat_map(
       number => story.rows.filter(each_row => number_of(each_row.id) == number)
     )
     places = Set.of(rows.map(each_row => each_row.channel) + rows.map(each_row => each_row.ticket))
     expect names_shown(stop.row) == places.keys()
-    for at, line in stop.row.named("title")[0].text.lines() {
+    for at, line in stop.row.tooltip.lines() {
       expect story.is_old(stop.numbers[at])
         or places == Set.of(held[at].tickets.keys() + [held[at].channel])
       expect line.starts_with(held[at].content.sender)
@@ -80,7 +82,7 @@ test "a fold's row gives its messages' numbers, whether they're old, and when th
     what = if story.is_old(last) { "earlier history" } else { "routine back-and-forth" }
     ended = story.sent[last].content.time.second
     until = "{wording.day(ended)}, {time.format(ended)[11..16]}"
-    expect stop.row.with_class("remark").map(line => line.text)
+    expect stop.row.remarks.map(line => line.text)
       == ["Messages {first} to {passed}: {what} until {until}."]
   }
 }
@@ -90,8 +92,8 @@ test "an unanswered message's row has all its words, and all that it got instead
   for stop in stops.filter(stop => stop.numbers.size == 1) {
     number = stop.numbers[0]
     text = story.sent[number].content.text
-    words = stop.row.with_class("words").map(line => line.text)
-    remark = stop.row.with_class("remark").map(line => line.text).join(" ")
+    words = stop.row.words.map(line => line.text)
+    remark = stop.row.remarks.map(line => line.text).join(" ")
     if story.is_unanswered(number) {
       roles = story.sent.filter(reply => reply.parents.has(number)).map(reply => reply.content.role)
       expect words.join(" ") == text and remark.starts_with("Never answered.")
@@ -131,19 +133,6 @@ test "a question after a row of dashes stays on the page" {
   }
 }
 
-fn list_on(page: Page) -> List<Page> { page.with_class("row").map(group => page.inside(group)) }
-
-// Returns the lines that name a row's channels and tickets. Its first quiet text is its time.
-fn place_lines(listed: Page) -> List<Element> {
-  listed.with_class("quiet")[1..].filter(line => not line.text.is_empty())
-}
-
-fn names_in(line: Str) -> List<Text> { line.split_text(" · ").map(name => "{name}") }
-
-fn names_shown(listed: Page) -> List<Text> {
-  place_lines(listed).flat_map(line => names_in(line.text))
-}
-
 test "each row says which tickets its message is in" {
   page = page_of(
     export.parse("""
@@ -155,9 +144,9 @@ test "each row says which tickets its message is in" {
       c1,BILLING-2027-00018,email,2027-01-04T11:00:00Z,Jo,customer,,Will I be credited for the lost days?
       """).rows
   )
-  expect page.with_class("quiet")[0].text
+  expect read_summary(page)
     == "3 messages, 3 unanswered, 2 duplicates removed, 0 folded, 0 crossings"
-  expect list_on(page).map(listed => names_shown(listed).join(" ")) == [
+  expect read_list(page).map(listed => names_shown(listed).join(" ")) == [
     "email SUPPORT-4711",
     "email SUPPORT-4790",
     "email SUPPORT-4711 SUPPORT-4790 BILLING-2027-00018",
@@ -179,7 +168,7 @@ test "an old fold names its channels and then its tickets, in the line's order, 
   for at, ticket in ["", "T2", "T1", "T2"] { rows[at].ticket = ticket }
   for at, channel in ["sms", "", "sms", "chat"] { rows[at].channel = channel }
   rows.push(Row { ..rows[3], ticket: "T0" })
-  expect list_on(page_of(rows.reversed(), fold_before: at_minute(4)))
+  expect read_list(page_of(rows.reversed(), fold_before: at_minute(4)))
       .map(listed => names_shown(listed).join(" "))
     == ["sms chat T2 T1 T0"]
 }
@@ -226,19 +215,19 @@ test "it's the 41st letter of a name that's cut, however wide the letters are" {
 }
 
 fn expect_all_names(answered: [Place], forgotten: [Place]) {
-  for at, listed in list_on(page_of_places(answered, forgotten)) {
+  for at, listed in read_list(page_of_places(answered, forgotten)) {
     places = if at < 3 { answered } else { forgotten }
     names = Map.of(places, place => (place.channel.written(), place.channel)).values()
       + Map.of(places, place => (place.ticket.written(), place.ticket)).values()
     var passed = 0
-    for line in place_lines(listed) {
+    for line in listed.places {
       for shown in names_in(line.text) {
         name = names[passed]
         if name.size <= 40 {
           expect shown == name.written()
         } else {
           expect shown == "{name.letter.written.repeat(40)}…"
-          expect names_in(listed.inside(line).named("title")[0].text).has(name.written())
+          expect names_in(listed.parts.inside(line).named("title")[0].text).has(name.written())
         }
 
         passed += 1
@@ -261,9 +250,9 @@ test "whatever its names, a row's text stays on its stripe and the page, and ove
   page = page_of_places(answered, forgotten)
   paper = page.with_class("paper")[0]
   var boxes = List<(Int, Int, Int, Int)>()
-  for listed in list_on(page) {
-    stripe = listed.with_class("stripe")[0]
-    for text in listed.named("text") {
+  for listed in read_list(page) {
+    stripe = listed.stripe
+    for text in listed.parts.named("text") {
       (left, top, right, bottom) = box_of(text)
       expect [stripe, paper].all(area => area.covers(left, top) and area.covers(right, bottom))
       expect boxes.all(((l, t, r, b)) => r < left or right < l or b < top or bottom < t)
@@ -273,8 +262,8 @@ test "whatever its names, a row's text stays on its stripe and the page, and ove
 }
 
 test "a name in wide Arabic letters ends before the message's words begin" {
-  listed = list_on(page_of([row("q", 1, :customer, ticket: "\u{634}".repeat(40))]))[0]
+  listed = read_list(page_of([row("q", 1, :customer, ticket: "\u{634}".repeat(40))]))[0]
 
   // In Chromium, that name is 468 pixels wide.
-  expect place_lines(listed)[0].x() + 468 < listed.with_class("words")[0].x()
+  expect listed.places[0].x() + 468 < listed.words[0].x()
 }
