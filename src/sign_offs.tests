@@ -17,7 +17,7 @@ test has_only_closing_words {
   ""                                 => false
 }
 
-// This follows the ticket's words, from left to right.
+// This is the slow model of a sign-off. It follows README.md's rule, from left to right.
 fn reads_as_sign_off(text: Str) -> Bool {
   start = text.trim_chars(separators)
   ["ok", "okay", "great", "thanks", "thank you", "bye"].any(phrase => {
@@ -26,7 +26,7 @@ fn reads_as_sign_off(text: Str) -> Bool {
   })
 }
 
-test "any four pieces of text are a sign-off just when the ticket says so" {
+test "any four pieces of text are a sign-off just when the slow model says so" {
   pieces = [
     "", "ok", "ay", "great", "thank", "s", "you", "thank you", "bye", " ", ",", ".", "!", "?",
   ]

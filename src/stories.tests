@@ -18,7 +18,7 @@ pub data Step {
   role: Role,
   targets: Targets,
   wait: Wait = :a_minute,
-  length: Length = :short,
+  text_kind: TextKind = :short,
   move: Move = :stay,
   copy_kind: CopyKind = :single,
 }
@@ -37,7 +37,7 @@ pub table Wait | minutes: Int {
   over_a_day   | 1441
 }
 
-pub type Length = short | blank | long | question | thanks
+pub type TextKind = short | blank | long | question | thanks
 pub type Move = stay | new_ticket | new_channel
 pub type CopyKind = single | same_id | new_id
 
@@ -95,8 +95,8 @@ fn steps_of(scene: Scene) -> List<Step> {
       + steps_of(:exchange(2))
     :chat(lines) => lines.map(line => match line {
       :remark => Step { role: :customer, targets: [] }
-      :question => Step { role: :customer, targets: [], length: :question }
-      :thanks => Step { role: :customer, targets: [], length: :thanks }
+      :question => Step { role: :customer, targets: [], text_kind: :question }
+      :thanks => Step { role: :customer, targets: [], text_kind: :thanks }
       :unlinked_answer => Step { role: :agent, targets: [] }
       :linked_answer => Step { role: :agent, targets: [:previous] }
     })
@@ -119,7 +119,7 @@ fn content_of(step: Step, number: Int, minute: Int) -> Content {
     :auto => "Desk"
   }
 
-  text: Text = match step.length {
+  text: Text = match step.text_kind {
     :short => "Text {number}"
     :blank => ""
     :long => "Text {number} goes on{" and on".repeat(20)}, and why?"
@@ -140,7 +140,7 @@ fn content_of(step: Step, number: Int, minute: Int) -> Content {
 // copy would be another message.
 fn latest_id(steps: [Step], number: Int) -> Text {
   is_renumbered =
-    steps.get(number) is some(step) and step.copy_kind == :new_id and step.length != :blank
+    steps.get(number) is some(step) and step.copy_kind == :new_id and step.text_kind != :blank
   if is_renumbered { "copy{number}" } else { "m{number}" }
 }
 
