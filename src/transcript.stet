@@ -6,6 +6,7 @@ import ./direction { Direction, isolate }
 import ./folds { Stop }
 import ./marks { Mark, caption }
 import ./messages { Message, channels_of, tickets_of }
+import ./remarks { find_remarks }
 import ./typeset { fit, shorten_name, wrap }
 import ./wording
 
@@ -19,29 +20,24 @@ const sender_x = 168
 const place_x = 330
 const text_x = 480
 const column_gap = 12
+const sender_room = place_x - sender_x - column_gap
 const place_room = text_x - place_x - column_gap
 const text_room = width - text_x - column_gap
 
 const name_separator = " · "
 
-// The cells of one row. `remarks` are the program's own words, and `lines` the sender's.
-data Entry { sender: Text, lines: List<Text>, remarks: List<Text> }
+// The cells of one row. `words` are the sender's, and `remark` is the program's own.
+data Entry { senders: Text, words: List<Text>, remark: List<Text> }
 
 pub fn draw(conversation: Conversation, stops: [Stop]) -> Block {
   proved require stops.all(stop => stop.end <= conversation.messages.size)
 
-  instead = replies_instead(conversation)
-  guesses = guessed_answers(conversation)
+  remarks = find_remarks(conversation, stops)
   places = stops.map(stop => place_names(conversation, stop))
   extra = extra_room(places)
   var rows = List<Html>(), y = 0
   for at, stop in stops {
-    entry = if stop.is_fold() {
-      fold_entry(conversation, stop)
-    } else {
-      message_entry(conversation, stop.start, instead[stop.start], guesses.get(stop.start))
-    }
-
+    entry = Entry.of(conversation, stop, remarks[at])
     drawn = draw_row(conversation, stop, entry, places[at], extra)
     rows.push("<g transform='translate(0 {y})'>{drawn.svg}</g>\n")
     y += drawn.height
@@ -64,73 +60,35 @@ fn extra_room(places: [List<Text>]) -> Int {
   max(widest - place_room, 0)
 }
 
-// An unanswered message is shown in full, since the question may be at its very end.
-fn message_entry(conversation: Conversation, at: Size, instead: Set<Text>, guess: Size?) -> Entry {
-  content = conversation.messages[at].content
-  flow = Direction.of(content.text)
-  if not conversation.is_unanswered[at] {
-    remarks: List<Text> = if guess is some(reply) {
-      ["Taken as answered by message {reply + 1}."]
-    } else if conversation.is_sign_off[at] {
-      ["Needs no answer."]
-    } else {
-      []
-    }
-
-    return Entry {
-      sender: isolate(content.sender),
-      lines: [flow.isolate(fit(content.text, text_room))],
-      remarks,
-    }
-  }
-
-  remark = if instead.is_empty() {
-    "Never answered."
-  } else {
-    "Never answered. It got only {instead.keys().join(" and ")}."
-  }
-
-  Entry {
-    sender: isolate(content.sender),
-    lines: wrap(content.text, text_room).map(line => flow.isolate(line)),
-    remarks: wrap(remark, text_room),
-  }
-}
-
-fn fold_entry(conversation: Conversation, stop: Stop) -> Entry {
+fn Entry.of(conversation: Conversation, stop: Stop, remark: Text?) -> Entry {
   held = conversation.messages[stop.start..stop.end]
-  last = held[held.size - 1].content.time.second
-  what = if stop.is_old { "earlier history" } else { "routine back-and-forth" }
+  is_unanswered = conversation.is_unanswered[stop.start]
   Entry {
-    sender: Set.of(held.map(message => message.content.sender))
-      .map(name => isolate(name))
-      .join(", "),
-    lines: [],
-    remarks: [
-      "Messages {stop.start + 1} to {stop.end}: {what} until {wording.day(last)}, {wording.clock(last)}.",
-    ],
+    senders: senders_cell(held),
+    words: if stop.is_fold() { [] } else { words_cell(held[0].content.text, is_unanswered) },
+    remark: remark_cell(remark, is_unanswered),
   }
 }
 
-// For each message that has a guessed answer, where that is.
-fn guessed_answers(conversation: Conversation) -> Map<Size, Size> {
-  Map.of(conversation.links.filter(link => link.is_guess), link => (link.parent, link.reply))
+// The senders are cut as one line, so each has to be isolated first, while it's still a text of its
+// own. `fit` closes the isolate that it cuts through.
+fn senders_cell(held: [Message]) -> Text {
+  senders = Set.of(held.map(message => message.content.sender))
+  fit(senders.map(name => isolate(name)).join(", "), sender_room)
 }
 
-// For each unanswered message, what replied to it without answering it.
-fn replies_instead(conversation: Conversation) -> List<Set<Text>> {
-  var instead = List.filled(conversation.messages.size, Set<Text>())
-  for link in conversation.links {
-    if not conversation.is_unanswered[link.parent] { continue }
-    instead[link.parent].add(match conversation.messages[link.reply].content.role {
-      :customer => "the customer's own follow-up"
-      :agent => "a reply that's dated before it"
-      :note => "an internal note"
-      :auto => "an automatic reply"
-    })
-  }
+// An unanswered message is shown in full, since the question may be at its very end. The words are
+// isolated after they're cut or wrapped, since an isolate can't reach from one line to the next.
+fn words_cell(text: Str, is_unanswered: Bool) -> List<Text> {
+  lines: List<Text> = if is_unanswered { wrap(text, text_room) } else { [fit(text, text_room)] }
+  flow = Direction.of(text)
+  lines.map(line => flow.isolate(line))
+}
 
-  instead
+// Only an unanswered message's remark can be too long for one line.
+fn remark_cell(remark: Text?, is_unanswered: Bool) -> List<Text> {
+  text = remark else return []
+  if is_unanswered { wrap(text, text_room) } else { [text] }
 }
 
 // Pointing at a row shows what had to be cut short.
@@ -149,11 +107,11 @@ fn draw_row(
     conversation.messages[stop.start..stop.end].map(message => tooltip_line(message)).join("\n")
   var place = List<Html>(), texts = List<Html>()
   for line in wrap_names(names, place_room + extra) { place.push(draw_names(place.size, line)) }
-  for line in entry.lines {
+  for line in entry.words {
     texts.push(draw_line("words", text_x + extra, texts.size, line))
   }
 
-  for line in entry.remarks {
+  for line in entry.remark {
     texts.push(draw_line("remark", text_x + extra, texts.size, line))
   }
 
@@ -163,7 +121,7 @@ fn draw_row(
     <rect class='stripe' width='{width + extra}' height='{height - 1}' rx='4'/>
     <g transform='translate(22 14) scale(0.72)'>{mark.draw(caption(stop))}</g>
     <text class='quiet' x='{time_x}' y='18'>{wording.date_and_clock(sent)}</text>
-    <text x='{sender_x}' y='18'>{fit(entry.sender, place_x - sender_x - column_gap)}</text>
+    <text x='{sender_x}' y='18'>{entry.senders}</text>
     {place}{texts}</g>
     """
   Block { svg, width: width + extra, height }
