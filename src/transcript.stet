@@ -25,20 +25,33 @@ const place_room = text_x - place_x - column_gap
 const text_room = width - text_x - column_gap
 
 const name_separator = " · "
+const separator_width = typeset.width(name_separator)
 
-// The cells of one row. `words` are the sender's, and `remark` is the program's own.
-data Entry { senders: Text, words: List<Text>, remark: List<Text> }
+// The cells of one row, with each text already cut and given its direction. `words` has the lines
+// of the message, and `remark` those that the program adds.
+data Entry {
+  mark: Mark,
+  caption: Text,
+  sent: Moment,
+  senders: Text,
+  places: List<PlaceName>,
+  words: List<Text>,
+  remark: List<Text>,
+  tooltip: Text,  // Pointing at a row shows what had to be cut short.
+}
+
+// The name of a channel or a ticket. `width` is that of the part that's shown.
+data PlaceName { full: Text, shown: Text, width: Int }
 
 pub fn draw(conversation: Conversation, stops: [Stop]) -> Block {
   proved require stops.all(stop => stop.end <= conversation.messages.size)
 
   remarks = find_remarks(conversation, stops)
-  places = stops.map(stop => place_names(conversation, stop))
-  extra = extra_room(places)
+  entries = List.filled_by(stops.size, at => Entry.of(conversation, stops[at], remarks[at]))
+  extra = extra_room(entries)
   var rows = List<Html>(), y = 0
-  for at, stop in stops {
-    entry = Entry.of(conversation, stop, remarks[at])
-    drawn = draw_row(conversation, stop, entry, places[at], extra)
+  for entry in take entries {
+    drawn = draw_row(entry, extra)
     rows.push("<g transform='translate(0 {y})'>{drawn.svg}</g>\n")
     y += drawn.height
   }
@@ -46,27 +59,20 @@ pub fn draw(conversation: Conversation, stops: [Stop]) -> Block {
   Block { svg: Html.join(rows), width: width + extra, height: y }
 }
 
-fn place_names(conversation: Conversation, stop: Stop) -> List<Text> {
-  held = conversation.messages[stop.start..stop.end]
-  channels_of(held).keys() + tickets_of(held).keys()
-}
-
-// A name is never split over lines, so that it can be searched for and copied. If one is wider than
-// its column, the words of every row move right by this much.
-fn extra_room(places: [List<Text>]) -> Int {
-  var names = Set<Text>()
-  for place in places { names.extend(place) }
-  widest = names.map(name => typeset.width(shorten_name(name))).max() else 0
-  max(widest - place_room, 0)
-}
-
 fn Entry.of(conversation: Conversation, stop: Stop, remark: Text?) -> Entry {
+  proved require stop.end <= conversation.messages.size
+
   held = conversation.messages[stop.start..stop.end]
   is_unanswered = conversation.is_unanswered[stop.start]
   Entry {
+    mark: Mark.of(conversation, stop),
+    caption: caption(stop),
+    sent: held[0].content.time.second,
     senders: senders_cell(held),
+    places: (channels_of(held).keys() + tickets_of(held).keys()).map(name => PlaceName.of(name)),
     words: if stop.is_fold() { [] } else { words_cell(held[0].content.text, is_unanswered) },
     remark: remark_cell(remark, is_unanswered),
+    tooltip: held.map(message => tooltip_line(message)).join("\n"),
   }
 }
 
@@ -75,6 +81,12 @@ fn Entry.of(conversation: Conversation, stop: Stop, remark: Text?) -> Entry {
 fn senders_cell(held: [Message]) -> Text {
   senders = Set.of(held.map(message => message.content.sender))
   fit(senders.map(name => isolate(name)).join(", "), sender_room)
+}
+
+// A name is isolated after it's cut, or the isolate's marks would count among its letters.
+fn PlaceName.of(name: Str) -> PlaceName {
+  (flow, short) = (Direction.of(name), shorten_name(name))
+  PlaceName { full: flow.isolate(name), shown: flow.isolate(short), width: typeset.width(short) }
 }
 
 // An unanswered message is shown in full, since the question may be at its very end. The words are
@@ -91,22 +103,28 @@ fn remark_cell(remark: Text?, is_unanswered: Bool) -> List<Text> {
   if is_unanswered { wrap(text, text_room) } else { [text] }
 }
 
-// Pointing at a row shows what had to be cut short.
-fn draw_row(
-  conversation: Conversation,
-  stop: Stop,
-  entry: Entry,
-  names: [Text],
-  extra: Int,
-) -> Block {
-  proved require stop.end <= conversation.messages.size
+fn tooltip_line(message: Message) -> Text {
+  content = message.content
+  "{isolate(content.sender)} ({isolate(message.copies[0].id)}): {isolate(content.text)}"
+}
 
-  mark = Mark.of(conversation, stop)
-  sent = conversation.messages[stop.start].content.time.second
-  tooltip =
-    conversation.messages[stop.start..stop.end].map(message => tooltip_line(message)).join("\n")
-  var place = List<Html>(), texts = List<Html>()
-  for line in wrap_names(names, place_room + extra) { place.push(draw_names(place.size, line)) }
+// A name is never split over lines, so that it can be searched for and copied. If one is wider than
+// its column, the words of every row move right by this much.
+fn extra_room(entries: [Entry]) -> Int {
+  var widest = place_room
+  for entry in entries {
+    for place in entry.places { widest = max(widest, place.width) }
+  }
+
+  widest - place_room
+}
+
+fn draw_row(entry: Entry, extra: Int) -> Block {
+  var names = List<Html>(), texts = List<Html>()
+  for line in wrap_places(entry.places, place_room + extra) {
+    names.push(draw_places(names.size, line))
+  }
+
   for line in entry.words {
     texts.push(draw_line("words", text_x + extra, texts.size, line))
   }
@@ -115,44 +133,38 @@ fn draw_row(
     texts.push(draw_line("remark", text_x + extra, texts.size, line))
   }
 
-  height = row_height + line_height * max(max(place.size, texts.size) - 1, 0)
+  height = row_height + line_height * max(max(names.size, texts.size) - 1, 0)
   svg: Html = """
-    <g class='row {mark.name}'><title>{tooltip}</title>
+    <g class='row {entry.mark.name}'><title>{entry.tooltip}</title>
     <rect class='stripe' width='{width + extra}' height='{height - 1}' rx='4'/>
-    <g transform='translate(22 14) scale(0.72)'>{mark.draw(caption(stop))}</g>
-    <text class='quiet' x='{time_x}' y='18'>{wording.date_and_clock(sent)}</text>
+    <g transform='translate(22 14) scale(0.72)'>{entry.mark.draw(entry.caption)}</g>
+    <text class='quiet' x='{time_x}' y='18'>{wording.date_and_clock(entry.sent)}</text>
     <text x='{sender_x}' y='18'>{entry.senders}</text>
-    {place}{texts}</g>
+    {names}{texts}</g>
     """
   Block { svg, width: width + extra, height }
 }
 
-fn tooltip_line(message: Message) -> Text {
-  content = message.content
-  "{isolate(content.sender)} ({isolate(message.copies[0].id)}): {isolate(content.text)}"
-}
-
 // Puts as many names on each line as fit.
-fn wrap_names(names: [Text], room: Int) -> List<List<Text>> {
-  var lines = List<List<Text>>(), used = 0
-  for name in names {
-    needed = typeset.width(shorten_name(name))
-    if lines.is_empty() or used + needed > room {
-      lines.push([])
-      used = 0
+fn wrap_places(places: [PlaceName], room: Int) -> List<[PlaceName]> {
+  var lines = List<[PlaceName]>(), start = 0, used = 0
+  for at, place in places {
+    if at > start and used + place.width > room {
+      lines.push(places[start..at])
+      (start, used) = (at, 0)
     }
 
-    lines[lines.size - 1].push(name)
-    used += needed + typeset.width(name_separator)
+    used += place.width + separator_width
   }
 
+  if start < places.size { lines.push(places[start..]) }
   lines
 }
 
 // A line's own tooltip hides the row's, so it has one only if a name was cut.
-fn draw_names(number: Int, names: [Text]) -> Html {
-  full = names.map(name => isolate(name)).join(name_separator)
-  shown = names.map(name => Direction.of(name).isolate(shorten_name(name))).join(name_separator)
+fn draw_places(number: Int, places: [PlaceName]) -> Html {
+  full = places.map(place => place.full).join(name_separator)
+  shown = places.map(place => place.shown).join(name_separator)
   tooltip: Html = if shown == full { "" } else { "<title>{full}</title>" }
   "<text class='quiet' x='{place_x}' y='{baseline(number)}'>{tooltip}{shown}</text>\n"
 }
