@@ -69,19 +69,21 @@ pub spec fn lacks_answer(q: Int, messages: [Message], channels: [Text]) -> Bool 
     and not any r in 0..messages.size { fits_as_answer(r, q, messages, channels) }
 }
 
-pub spec fn needs_no_answer(message: Message, channels: [Text]) -> Bool {
+// Such a message is a sign-off only if it's a customer's, and has no answer.
+pub spec fn looks_like_sign_off(message: Message, channels: [Text]) -> Bool {
   is_in_a_chat(message, channels) and has_only_closing_words(message.content.text)
 }
 
 pub spec fn marks_unanswered(marks: [Bool], messages: [Message], channels: [Text]) -> Bool {
   marks.size == messages.size and every at, message in messages {
-    marks[at] == (lacks_answer(at, messages, channels) and not needs_no_answer(message, channels))
+    marks[at]
+      == (lacks_answer(at, messages, channels) and not looks_like_sign_off(message, channels))
   }
 }
 
 pub spec fn marks_sign_offs(marks: [Bool], messages: [Message], channels: [Text]) -> Bool {
   marks.size == messages.size and every at, message in messages {
-    marks[at] == (lacks_answer(at, messages, channels) and needs_no_answer(message, channels))
+    marks[at] == (lacks_answer(at, messages, channels) and looks_like_sign_off(message, channels))
   }
 }
 
@@ -102,15 +104,15 @@ pub fn Conversation.of(rows: [Row], chat_channels: [Text] = []) -> Conversation 
   check_ids(rows)
   messages = line_up(rows)
   stated = find_links(messages)
-  needs_answer = find_unanswered(messages, stated)
-  guessed = find_guesses(messages, stated, needs_answer, chat_channels)
-  is_waiting = without_guessed(needs_answer, guessed)
+  has_no_stated_answer = find_without_stated_answer(messages, stated)
+  guessed = find_guesses(messages, stated, has_no_stated_answer, chat_channels)
+  has_no_answer = without_guessed(has_no_stated_answer, guessed)
 
   is_sign_off = List.filled_by(
     messages.size,
-    at => is_waiting[at] and closes_a_chat(messages[at], chat_channels),
+    at => has_no_answer[at] and closes_a_chat(messages[at], chat_channels),
   )
-  is_unanswered = List.filled_by(messages.size, at => is_waiting[at] and not is_sign_off[at])
+  is_unanswered = List.filled_by(messages.size, at => has_no_answer[at] and not is_sign_off[at])
   Conversation { messages, chat_channels, links: stated + guessed, is_unanswered, is_sign_off }
 }
 
@@ -124,32 +126,34 @@ fn line_up(rows: [Row]) -> List<Message> {
   messages
 }
 
-fn without_guessed(needs_answer: [Bool], guessed: [Link]) -> List<Bool> {
-  claim result.size == needs_answer.size
-  claim every at, is_waiting in result {
-    is_waiting == (needs_answer[at] and not any link in guessed { link.parent == at })
+fn without_guessed(has_no_stated_answer: [Bool], guessed: [Link]) -> List<Bool> {
+  claim result.size == has_no_stated_answer.size
+  claim every at, has_no_answer in result {
+    has_no_answer == (has_no_stated_answer[at] and not any link in guessed { link.parent == at })
   }
 
-  var is_waiting = copy needs_answer
-  for link in guessed { is_waiting[link.parent] = false }
-  is_waiting
+  var has_no_answer = copy has_no_stated_answer
+  for link in guessed { has_no_answer[link.parent] = false }
+  has_no_answer
 }
 
 fn closes_a_chat(message: Message, channels: [Text]) -> Bool {
-  claim result == needs_no_answer(message, channels)
+  claim result == looks_like_sign_off(message, channels)
 
   not chats_of(message, channels).is_empty() and has_only_closing_words(message.content.text)
 }
 
-fn find_unanswered(messages: [Message], links: [Link]) -> List<Bool> {
+// Marks each customer's message that has no stated answer. It may still have a guessed one, or be a
+// sign-off.
+fn find_without_stated_answer(messages: [Message], links: [Link]) -> List<Bool> {
   proved require are_all_links(links, messages)
   claim result.size == messages.size
   claim every at, message in messages { result[at] == lacks_stated_answer(message, messages) }
 
-  var is_unanswered = messages.map(message => message.content.role == :customer)
+  var has_no_stated_answer = messages.map(message => message.content.role == :customer)
   for done, link in links {
     invariant every at, message in messages {
-      is_unanswered[at]
+      has_no_stated_answer[at]
         == (message.content.role == :customer and not any seen in links[..done] {
           seen.parent == at and answers(messages[seen.reply], message)
         })
@@ -157,11 +161,11 @@ fn find_unanswered(messages: [Message], links: [Link]) -> List<Bool> {
 
     reply = messages[link.reply].content
     if reply.role == :agent and reply.time >= messages[link.parent].content.time {
-      is_unanswered[link.parent] = false
+      has_no_stated_answer[link.parent] = false
     }
   }
 
-  is_unanswered
+  has_no_stated_answer
 }
 
 // Chat exports often give only the minute, and some list the newest message first. So among the

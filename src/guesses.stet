@@ -9,7 +9,7 @@ pub fn has_question_mark(text: Str) -> Bool {
   text.contains("?") or text.contains("？") or text.contains("؟")
 }
 
-// Says that the message at r is the guessed answer to the one at q, if that needs an answer.
+// Says that the message at r is the guessed answer to the one at q, if that has no stated one.
 pub spec fn fits_as_answer(r: Int, q: Int, messages: [Message], channels: [Text]) -> Bool {
   0 <= q < r < messages.size
     and is_next_agent(r, q, messages, channels)
@@ -61,19 +61,19 @@ spec fn names_a_follow_up(r: Int, q: Int, messages: [Message], channels: [Text])
 pub fn find_guesses(
   messages: [Message],
   links: [Link],
-  needs_answer: [Bool],
+  has_no_stated_answer: [Bool],
   channels: [Text],
 ) -> List<Link> {
-  proved require are_all_links(links, messages) and needs_answer.size == messages.size
+  proved require are_all_links(links, messages) and has_no_stated_answer.size == messages.size
   claim every link in result {
     link.is_guess
       and fits_as_answer(link.reply, link.parent, messages, channels)
-      and needs_answer[link.parent]
+      and has_no_stated_answer[link.parent]
   }
 
   claim every q in 0..messages.size {
     every r in 0..messages.size {
-      if needs_answer[q] and fits_as_answer(r, q, messages, channels) {
+      if has_no_stated_answer[q] and fits_as_answer(r, q, messages, channels) {
         any link in result { link.parent == q and link.reply == r }
       }
     }
@@ -89,12 +89,12 @@ pub fn find_guesses(
     invariant every link in guesses {
       link.is_guess
         and fits_as_answer(link.reply, link.parent, messages, channels)
-        and needs_answer[link.parent]
+        and has_no_stated_answer[link.parent]
     }
 
     invariant every q in 0..parent {
       every r in 0..messages.size {
-        if needs_answer[q] and fits_as_answer(r, q, messages, channels) {
+        if has_no_stated_answer[q] and fits_as_answer(r, q, messages, channels) {
           any link in guesses { link.parent == q and link.reply == r }
         }
       }
@@ -104,7 +104,7 @@ pub fn find_guesses(
       is_next_agent(r, parent, messages, channels) == (r == reply)
     }
 
-    if not needs_answer[parent] or reply == messages.size { continue }
+    if not has_no_stated_answer[parent] or reply == messages.size { continue }
 
     has_rival = next_question[parent] < reply
     prove has_rival == has_rival_question(reply, parent, messages, channels)
