@@ -3,7 +3,7 @@ import ./chats { chats_of, is_in_a_chat, share_a_chat }
 import ./export { Row }
 import ./guesses { find_guesses, fits_as_answer }
 import ./messages { Message, check_ids, counts_each_once, is_copy, merge_copies }
-import ./repeats { has_clear_ids, reply_to_different_parents, shows_a_repeat }
+import ./repeats { different_parents_mean_separate, has_clear_ids, reply_to_different_parents }
 import ./replies {
   Link, are_all_links, find_links, has_every_reply, has_unique_ids, is_link, replies_to,
 }
@@ -213,7 +213,9 @@ pub proof fn unrelated_replies_stay_apart(messages: [Message], rows: [Row], a: R
   require reply_to_different_parents(a.id, b.id, rows)
   claim not any message in messages { message.copies.has(a) and message.copies.has(b) }
 
-  if rows.has(a) and rows.has(b) and a.content == b.content { shows_a_repeat(a, b, rows) }
+  if rows.has(a) and rows.has(b) and a.content == b.content {
+    different_parents_mean_separate(a, b, rows)
+  }
 }
 
 // Nothing that the customer couldn't have taken for an answer is guessed to be one.

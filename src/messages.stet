@@ -1,6 +1,6 @@
 // Turns an export's rows into distinct messages.
 import ./export { Content, Invalid, Row }
-import ./repeats { has_clear_ids, is_repeat, number_repeats }
+import ./repeats { has_clear_ids, number_repeats, were_sent_separately }
 
 // `copies` has the message's rows, in the export's order.
 pub data Message { content: Content, copies: List<Row> }
@@ -23,7 +23,7 @@ fn given(cells: [Text]) -> Set<Text> { Set.of(cells.filter(cell => not cell.is_e
 // row with no text could be any attachment, so there only the id can tell.
 pub spec fn is_copy(a: Row, b: Row, rows: [Row]) -> Bool {
   a.content == b.content
-    and (a.id == b.id or not (a.content.text.is_empty() or is_repeat(a, b, rows)))
+    and (a.id == b.id or not (a.content.text.is_empty() or were_sent_separately(a, b, rows)))
 }
 
 // Says that each row is in one message, with all of its copies and nothing else.

@@ -29,12 +29,14 @@ spec fn Parent.has_id(self, id: Str, rows: [Row]) -> Bool {
   }
 }
 
+// Says that some row with this id replies to the parent.
 spec fn has_parent(id: Str, parent: Parent, rows: [Row]) -> Bool {
   opaque
-  any row in rows { row.id == id and names(row, parent, rows) }
+  any row in rows { row.id == id and row_replies_to(row, parent, rows) }
 }
 
-spec fn names(row: Row, parent: Parent, rows: [Row]) -> Bool {
+// A reply to a row with the same content doesn't count, since a copy may name its own original.
+spec fn row_replies_to(row: Row, parent: Parent, rows: [Row]) -> Bool {
   not parent.has_id(row.id, rows) and any id in row.replies_to { parent.has_id(id, rows) }
 }
 
@@ -49,7 +51,8 @@ spec fn are_unrelated_replies(a: Row, b: Row, rows: [Row]) -> Bool {
     }
 }
 
-spec fn is_repeated(content: Content, rows: [Row]) -> Bool {
+// Says that two unrelated replies have this content, so its rows aren't all copies of one message.
+spec fn was_said_twice(content: Content, rows: [Row]) -> Bool {
   opaque
   not content.text.is_empty() and any a in rows {
     any b in rows {
@@ -58,28 +61,29 @@ spec fn is_repeated(content: Content, rows: [Row]) -> Bool {
   }
 }
 
-// Says that two rows with the same content were sent separately.
-pub spec fn is_repeat(a: Row, b: Row, rows: [Row]) -> Bool {
+// Says that two rows with the same content aren't copies: it was said twice, and their parents
+// differ.
+pub spec fn were_sent_separately(a: Row, b: Row, rows: [Row]) -> Bool {
   opaque
-  is_repeated(a.content, rows) and any parent: Parent {
+  was_said_twice(a.content, rows) and any parent: Parent {
     has_parent(a.id, parent, rows) != has_parent(b.id, parent, rows)
   }
 }
 
-// Gives a number to each id whose words were repeated. Of the ids with those words, only its copies
-// have the same one.
+// Gives a number to each id whose words were said twice. Of the ids with those words, only its
+// copies have the same one.
 pub fn number_repeats(rows: [Row]) -> Map<Text, Int> {
   proved require has_clear_ids(rows)
   claim every a in rows {
     every b in rows {
       if a.content == b.content {
-        (result.get(a.id) != result.get(b.id)) == is_repeat(a, b, rows)
+        (result.get(a.id) != result.get(b.id)) == were_sent_separately(a, b, rows)
       }
     }
   }
 
   parents = find_parents(rows)
-  repeated = find_repeated(rows, parents)
+  said_twice = find_said_twice(rows, parents)
   var numbers = Map<Text, Int>()
   for done, row in rows {
     invariant every id, _ in numbers {
@@ -87,10 +91,10 @@ pub fn number_repeats(rows: [Row]) -> Map<Text, Int> {
     }
 
     invariant every seen in rows[..done] {
-      numbers.get(seen.id) == find_occasion(repeated, seen.content, parents[seen.id])
+      numbers.get(seen.id) == find_occasion(said_twice, seen.content, parents[seen.id])
     }
 
-    if find_occasion(repeated, row.content, parents[row.id]) is some(number) {
+    if find_occasion(said_twice, row.content, parents[row.id]) is some(number) {
       numbers[row.id] = number
     }
   }
@@ -103,10 +107,10 @@ pub fn number_repeats(rows: [Row]) -> Map<Text, Int> {
     }
   }
 
-  prove every a in rows { numbers.has(a.id) == repeated.has(a.content) }
+  prove every a in rows { numbers.has(a.id) == said_twice.has(a.content) }
   prove every a in rows {
     every b in rows {
-      if a.content == b.content and repeated.has(a.content) {
+      if a.content == b.content and said_twice.has(a.content) {
         (numbers.get(a.id) == numbers.get(b.id)) == (parents[a.id] == parents[b.id])
       }
     }
@@ -128,11 +132,11 @@ fn Occasion.is_unrelated_to(self, other: Occasion) -> Bool {
 }
 
 fn find_occasion(
-  repeated: Map<Content, List<Occasion>>,
+  said_twice: Map<Content, List<Occasion>>,
   content: Content,
   parents: Set<Parent>,
 ) -> Int? {
-  (try repeated.get(content)).find_where(occasion => occasion.parents == parents)
+  (try said_twice.get(content)).find_where(occasion => occasion.parents == parents)
 }
 
 spec fn Occasion.is_of(self, row: Row, rows: [Row]) -> Bool {
@@ -140,33 +144,33 @@ spec fn Occasion.is_of(self, row: Row, rows: [Row]) -> Bool {
     and every parent: Parent { @parents.has(parent) == has_parent(row.id, parent, rows) }
 }
 
-// Returns the occasions of each content that was repeated.
-fn find_repeated(rows: [Row], parents: Map<Text, Set<Parent>>) -> Map<Content, List<Occasion>> {
+// Returns the occasions of each content that was said twice.
+fn find_said_twice(rows: [Row], parents: Map<Text, Set<Parent>>) -> Map<Content, List<Occasion>> {
   proved require are_parents(parents, rows)
-  claim every row in rows { result.has(row.content) == is_repeated(row.content, rows) }
+  claim every row in rows { result.has(row.content) == was_said_twice(row.content, rows) }
   claim every row in rows {
     if result.get(row.content) is some(occasions) {
       any occasion in occasions { occasion.parents == parents[row.id] }
     }
   }
 
-  var repeated = find_occasions(rows, parents)
-  prove every content, occasions in repeated {
-    has_unrelated(occasions) == is_repeated(content, rows)
+  var said_twice = find_occasions(rows, parents)
+  prove every content, occasions in said_twice {
+    has_unrelated(occasions) == was_said_twice(content, rows)
   } by {
-    shows_repeats(occasions, content, rows)
+    occasions_decide_said_twice(occasions, content, rows)
   }
 
-  repeated.retain((_, occasions) => has_unrelated(occasions))
+  said_twice.retain((_, occasions) => has_unrelated(occasions))
 
-  prove every content, occasions in repeated { are_occasions(occasions, content, rows) }
+  prove every content, occasions in said_twice { are_occasions(occasions, content, rows) }
   prove every row in rows {
     every occasion: Occasion {
       if occasion.is_of(row, rows) { occasion.parents == parents[row.id] }
     }
   }
 
-  repeated
+  said_twice
 }
 
 fn has_unrelated(occasions: [Occasion]) -> Bool {
@@ -185,9 +189,10 @@ spec fn are_occasions(occasions: [Occasion], content: Content, rows: [Row]) -> B
     }
 }
 
-proof fn shows_repeats(occasions: [Occasion], content: Content, rows: [Row]) {
+// A content's occasions are enough to tell whether it was said twice.
+proof fn occasions_decide_said_twice(occasions: [Occasion], content: Content, rows: [Row]) {
   require are_occasions(occasions, content, rows)
-  claim has_unrelated(occasions) == is_repeated(content, rows)
+  claim has_unrelated(occasions) == was_said_twice(content, rows)
 
   prove every x in occasions {
     every y in occasions {
@@ -246,12 +251,12 @@ fn find_parents(rows: [Row]) -> Map<Text, Set<Parent>> {
     invariant every id, found in parents {
       every parent: Parent {
         found.has(parent)
-          == any seen in rows[..done] { seen.id == id and names(seen, parent, rows) }
+          == any seen in rows[..done] { seen.id == id and row_replies_to(seen, parent, rows) }
       }
     }
 
-    named = find_named(row, firsts)
-    prove every parent: Parent { named.has(parent) == names(row, parent, rows) }
+    named = find_row_parents(row, firsts)
+    prove every parent: Parent { named.has(parent) == row_replies_to(row, parent, rows) }
     parents.get_or_insert(row.id, Set()).add_all(named)
   }
 
@@ -262,7 +267,7 @@ fn Parent.of(id: Str, firsts: Map<Text, Int>) -> Parent {
   if firsts.get(id) is some(first) { :first_row(first) } else { :missing(id) }
 }
 
-fn find_named(row: Row, firsts: Map<Text, Int>) -> Set<Parent> {
+fn find_row_parents(row: Row, firsts: Map<Text, Int>) -> Set<Parent> {
   claim every parent: Parent {
     result.has(parent)
       == (Parent.of(row.id, firsts) != parent
@@ -330,16 +335,17 @@ pub spec fn reply_to_different_parents(a: Text, b: Text, rows: [Row]) -> Bool {
     }
 }
 
-pub proof fn shows_a_repeat(a: Row, b: Row, rows: [Row]) {
+// Two replies with one content and ticket, but no parent in common, are never copies.
+pub proof fn different_parents_mean_separate(a: Row, b: Row, rows: [Row]) {
   require has_clear_ids(rows) and rows.has(a) and rows.has(b)
   require a.content == b.content and a.ticket == b.ticket
   require reply_to_different_parents(a.id, b.id, rows)
-  claim a.id != b.id and (a.content.text.is_empty() or is_repeat(a, b, rows))
+  claim a.id != b.id and (a.content.text.is_empty() or were_sent_separately(a, b, rows))
 
   prove every id: Text {
     any parent: Parent { parent.has_id(id, rows) }
   } by {
-    names_a_parent(id, rows)
+    any_id_can_be_a_parent(id, rows)
   }
 
   prove every parent: Parent {
@@ -363,7 +369,8 @@ pub proof fn shows_a_repeat(a: Row, b: Row, rows: [Row]) {
   prove are_unrelated_replies(a, b, rows)
 }
 
-proof fn names_a_parent(id: Text, rows: [Row]) {
+// Some Parent stands for each id, whether or not it's in the export.
+proof fn any_id_can_be_a_parent(id: Text, rows: [Row]) {
   claim any parent: Parent { parent.has_id(id, rows) }
 
   if rows.find_where(row => row.id == id) is some(at)
