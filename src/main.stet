@@ -11,6 +11,10 @@ import ./layout { Layout }
 import ./picture
 import ./warnings
 
+// A channel's name may start with a dash, and a plain Text would take that for another option. This
+// isn't said in Options, since the comments there become --help.
+type ChannelName = cli.AnyText
+
 // Draws a customer's messages on one line, with replies as arcs, and highlights the unanswered
 // ones.
 data Options {
@@ -18,7 +22,7 @@ data Options {
   out: cli.File?,           // save the picture or the list here (default: standard output)
   no_fold: Bool,            // show routine messages too
   fold_before: Text?,       // fold the history before this time, even with --no-fold
-  chat: List<cli.AnyText>,  // read this channel as live chat, and guess its answers
+  chat: List<ChannelName>,  // read this channel as live chat, and guess its answers
   open: Bool,               // list the unanswered messages as text, in place of the picture
 }
 
@@ -99,17 +103,7 @@ fn run(options: Options) {
     fail Failure { cause: :bad_usage, message: "--out would overwrite the export" }
   }
 
-  for name in warnings.unknown_channels(conversation) {
-    say("warning: no row has the channel \"{name}\"")
-  }
-
-  for name in warnings.missing_chat_columns(conversation, parsed.columns) {
-    say("warning: the export has no \"{name}\" column, so --chat may hide a question")
-  }
-
-  for warning in warnings.find(conversation) {
-    say("warning: line {warning.line}: {warning.problem}")
-  }
+  for warning in warnings.find(conversation, parsed.columns) { say("warning: {warning}") }
 
   layout = Layout.of(conversation, not options.no_fold, fold_before)
   output = if options.open {
