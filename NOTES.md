@@ -46,4 +46,4 @@
 ### What's printed and saved
 - The warnings about `--chat` names come first, then those about missing columns, `ticket` before `text`, and then those about lines, in the order of the lines.
 - `--open` leaves a blank ticket out of its list of tickets, and doesn't escape a `;` in a ticket's name. With nothing open, `--out` saves an empty file.
-- `--out` refuses any file with the very same bytes as the export. So an export that comes by standard input is safe too, unless a pipe changed it on the way.
+- `--out` refuses any file with the very same bytes as the export. So an export that comes by standard input is safe too, within the limit that README.md gives.

@@ -56,6 +56,15 @@ test "reads a file or standard input, and prints or saves the picture" with scen
   })
 }
 
+const order: [u8] = embed "../examples/order.csv"
+
+test "README.md's first example prints what it says" with scenarios {
+  with_tool(() => {
+    expect run_command("-o order.svg", input: order)
+      == CommandResult { stderr: summary(messages: 4, unanswered: 1, duplicates: 1) }
+  })
+}
+
 test "the export is never overwritten, and a bad export saves nothing" with scenarios {
   with_tool(() => {
     expect run_command("in.csv -o ./in.csv")
