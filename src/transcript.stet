@@ -79,6 +79,9 @@ fn Entry.of(conversation: Conversation, stop: Stop, remark: Text?) -> Entry {
 // The senders are cut as one line, so each has to be isolated first, while it's still a text of its
 // own. `fit` closes the isolate that it cuts through.
 fn senders_cell(held: [Message]) -> Text {
+  // Most rows have one message, and a set for each would slow a long list.
+  if held.size == 1 { return fit(isolate(held[0].content.sender), sender_room) }
+
   senders = Set.of(held.map(message => message.content.sender))
   fit(senders.map(name => isolate(name)).join(", "), sender_room)
 }
