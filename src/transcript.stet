@@ -95,9 +95,9 @@ fn PlaceName.of(name: Str) -> PlaceName {
 // An unanswered message is shown in full, since the question may be at its very end. The words are
 // isolated after they're cut or wrapped, since an isolate can't reach from one line to the next.
 fn words_cell(text: Str, is_unanswered: Bool) -> List<Text> {
-  lines: List<Text> = if is_unanswered { wrap(text, text_room) } else { [fit(text, text_room)] }
   flow = Direction.of(text)
-  lines.map(line => flow.isolate(line))
+  if not is_unanswered { return [flow.isolate(fit(text, text_room))] }
+  wrap(text, text_room).map(line => flow.isolate(line))
 }
 
 // Only an unanswered message's remark can be too long for one line.
